@@ -1,0 +1,71 @@
+// The head file says which steps are finished, and so decides what a crash leaves behind.
+//
+// It's written in place, so that undo and recovery work on a full disk. It holds two copies of the
+// state, in separate blocks, and one is always whole on disk while the other is being written.
+import bytes { Bytes }
+import io
+import ./checksum { Damaged }
+import ./difference { block_size }
+import ./geometry { Layout }
+
+// The page as it stands between two steps.
+pub data Mark { steps: Size = 0, history_size: Size = 0, block_count: Size = 0 }
+
+// The history holds the finished steps, and then, up to `history_end`, the differences of a step
+// that has to be reversed unless it finishes. Anything after that was never acted on.
+pub data State { layout: Layout, finished: Mark = Mark {}, history_end: Size = 0 }
+  where finished.history_size <= history_end
+
+State is Bytes { is_saved = true }
+
+pub type Head {
+  file: io.File,
+  pub readonly state: State,
+  source: CopyNumber,  // the copy that the state was read from
+}
+
+type CopyNumber = Int where 0 <= it <= 1
+
+pub fn State.has_unfinished_step(self) -> Bool { @history_end > @finished.history_size }
+
+// Makes the file, which appears whole or not at all. It fails if there is one already.
+pub fn create(path: Path, layout: Layout) {
+  state = State { layout }
+  io.save_new(path, encode(state, 0) + encode(state, 1))
+}
+
+pub fn Head.read(take file: io.File) -> Head {
+  for source in 0..2 {
+    block = file.read_exact(source * block_size, block_size) else continue
+    state = decode(block, source) else continue
+    return Head { file, state, source }
+  }
+
+  fail Damaged { file: file.name }
+}
+
+// Call this before the first `save`. The run that wrote the copy we read may have died before its
+// sync, and then a power cut during a write to the other copy could spoil them both.
+pub fn Head.confirm(self) { @write_copy(@state, @source) }
+
+pub fn Head.save(edit self, state: State) {
+  @write_copy(state, 1 - @source)
+  @write_copy(state, @source)
+  @state = state
+}
+
+fn Head.write_copy(self, state: State, number: CopyNumber) {
+  @file.write_at(number * block_size, encode(state, number))
+  @file.sync()
+}
+
+fn encode(state: State, number: CopyNumber) -> List<u8> {
+  var contents = bytes.encode(state)
+  contents.grow_to(block_size - checksum.size, 0)
+  checksum.seal(contents, number)
+}
+
+fn decode(block: [u8], number: CopyNumber) -> State? {
+  var at = 0
+  bytes.try_decode_at<State>(try checksum.unseal(block, number), edit at)
+}
