@@ -10,7 +10,7 @@ const piece_size = 32
 const piece_count = block_size / piece_size
 
 pub data Difference { pieces: List<Piece> }
-data Piece { number: PieceNumber, bytes: PieceBytes }
+pub data Piece { number: PieceNumber, bytes: PieceBytes }
 type PieceNumber = Int where 0 <= it < piece_count
 type PieceBytes = List<u8> where it.size == piece_size
 

@@ -54,6 +54,8 @@ pub fn Head.save(edit self, state: State) {
   @state = state
 }
 
+pub fn Head.unlock(self) { @file.unlock() }
+
 fn Head.write_copy(self, state: State, number: CopyNumber) {
   @file.write_at(number * block_size, encode(state, number))
   @file.sync()

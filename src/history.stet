@@ -1,0 +1,55 @@
+// The history file holds the differences of every step. It's only ever read backward, so each
+// record is followed by its length, and then by a checksum of both.
+import bytes { Bytes }
+import io
+import ./checksum { Damaged }
+import ./difference { Difference, block_size }
+import ./head { Mark }
+
+pub type Record =
+  | began(before: Mark)  // A step's first record, which has the mark that undo goes back to.
+  | overwrote(block: Size, difference: Difference)
+
+Record is Bytes { is_saved = true }
+
+const trailer_size = 4 + checksum.size
+const max_record_size = 2 * block_size
+
+pub type History { pub readonly file: io.File }
+
+pub fn History.of(take file: io.File) -> History { History { file } }
+
+// Writes the records at `start`, makes them durable, and returns where they end.
+pub fn History.save(self, start: Size, records: [Record]) -> Size {
+  claim if succeeds { result >= start }
+
+  var out = List<u8>()
+  for record in records {
+    var contents = bytes.encode(record)
+    if contents.size > max_record_size { panic("a record holds at most one block") }
+    contents.put_le32(u32(contents.size))
+    out.append(checksum.seal(contents, start + out.size))
+  }
+
+  @file.write_at(start, out)
+  @file.sync()
+  start + out.size
+}
+
+// Returns the record that ends at `end`, and moves `end` back to its start.
+pub fn History.read_back(self, edit end: Size) -> Record {
+  (record, start) = @record_before(end) else fail Damaged { file: @file.name }
+  end = start
+  record
+}
+
+fn History.record_before(self, end: Size) -> (Record, Size)? {
+  trailer = try @file.read_exact(try Size.of(end - trailer_size), trailer_size)
+  length = Int(trailer.load_le32(0))
+  if length > max_record_size { return none }
+
+  start = try Size.of(end - trailer_size - length)
+  sealed = try @file.read_exact(start, length + trailer_size)
+  contents = try checksum.unseal(sealed, start)
+  (try bytes.try_decode<Record>(contents[..length]), start)
+}

@@ -1,0 +1,164 @@
+// A file of blocks that are overwritten in place, in steps that happen whole or not at all.
+//
+// Before a block is overwritten, the difference that reverses the write is saved in the history,
+// and the head says so. A step is finished by one more write to the head. Whoever opens the store
+// and finds an unfinished step reverses it.
+import io
+import ./checksum { Damaged }
+import ./difference { block_size }
+import ./geometry { Layout }
+import ./head { Head, Mark, State }
+import ./history { History, Record }
+
+pub const contents_size = block_size - checksum.size
+
+pub data Block { number: Size, contents: List<u8> } where contents.size == contents_size
+
+pub type Store {
+  head: Head,  // The store's lock is on this file.
+  history: History,
+  tiles: io.File,
+  block_count: Size,  // This includes the blocks that the unfinished step has added.
+}
+
+// The folder has no page in it, or already has one.
+pub type FolderProblem = no_page | has_page
+
+fn head_path(folder: Path) -> Path { "{folder}/canvas.head" }
+
+fn history_path(folder: Path) -> Path { "{folder}/canvas.history" }
+
+fn tiles_path(folder: Path) -> Path { "{folder}/canvas.tiles" }
+
+pub fn create(folder: Path, layout: Layout) {
+  io.make_folders(folder)
+  for path in [history_path(folder), tiles_path(folder)] {
+    // An empty one may be left from a run that was killed here.
+    if io.open_to_write(path).size() > 0 { fail FolderProblem.has_page }
+  }
+
+  head.create(head_path(folder), layout) catch io.Error { reason: :exists, .. } {
+    fail FolderProblem.has_page
+  }
+}
+
+// Waits for all other runs to close the store, and reverses any step that one left unfinished.
+pub fn Store.open_to_edit(folder: Path) -> Store {
+  var store = Store.open(folder, is_read_only: false)
+  store.head.confirm()
+  finished = store.head.state.finished
+  if store.history.file.size() > finished.history_size { store.go_back_to(finished) }
+  store
+}
+
+// Shares the store with other readers, and writes nothing, unless a step has to be reversed.
+pub fn Store.open_to_read(folder: Path) -> Store {
+  store = Store.open(folder, is_read_only: true)
+  if not store.head.state.has_unfinished_step() { return store }
+
+  store.head.unlock()
+  Store.open_to_edit(folder)
+}
+
+fn Store.open(folder: Path, is_read_only: Bool) -> Store {
+  head_file = open_file(head_path(folder), is_read_only) catch io.Error { reason: :missing, .. } {
+    fail FolderProblem.no_page
+  }
+
+  head_file.lock(shared: is_read_only)
+  head = Head.read(head_file)
+  block_count = head.state.finished.block_count
+  history = History.of(open_file(history_path(folder), is_read_only))
+  tiles = open_file(tiles_path(folder), is_read_only)
+  if history.file.size() < head.state.history_end { fail Damaged { file: history.file.name } }
+  if tiles.size() / block_size < block_count { fail Damaged { file: tiles.name } }
+
+  Store { head, history, tiles, block_count }
+}
+
+fn open_file(path: Path, is_read_only: Bool) -> io.File {
+  if is_read_only { io.open(path) } else { io.open_to_write(path, create: false) }
+}
+
+pub fn Store.layout(self) -> Layout { @head.state.layout }
+
+pub fn Store.steps(self) -> Size { @head.state.finished.steps }
+
+pub fn Store.damage(self) -> Damaged { Damaged { file: @tiles.name } }
+
+// A block that hasn't been added yet is all zeros.
+pub fn Store.read(self, number: Size) -> Block {
+  if number >= @block_count {
+    return Block { number, contents: List.filled(contents_size, u8(0)) }
+  }
+
+  sealed = @read_sealed(number)
+  Block { number, contents: checksum.unseal(sealed, number) else fail @damage() }
+}
+
+fn Store.read_sealed(self, number: Size) -> List<u8> {
+  claim if succeeds { result.size == block_size }
+
+  @tiles.read_exact(number * block_size, block_size) else fail @damage()
+}
+
+// Writes the blocks as part of the current step, which begins here if there is none. Each is listed
+// once, and new blocks come in order, with no gaps.
+pub fn Store.write(edit self, blocks: [Block]) {
+  if blocks.is_empty() { return }
+
+  state = @head.state
+  var records = List<Record>()
+  if not state.has_unfinished_step() { records.push(:began(state.finished)) }
+  for block in blocks {
+    // A block that this step added needs no difference, since going back cuts it off.
+    if block.number >= state.finished.block_count { continue }
+    changes = difference.between(@read_sealed(block.number), block.sealed())
+    records.push(:overwrote(block.number, changes))
+  }
+
+  @head.save(State { ..state, history_end: @history.save(state.history_end, records) })
+  for block in blocks { @overwrite(block) }
+}
+
+fn Store.overwrite(edit self, block: Block) {
+  if block.number > @block_count { panic("new blocks leave no gap") }
+  @tiles.write_at(block.number * block_size, block.sealed())
+  @block_count = max(@block_count, block.number + 1)
+}
+
+fn Block.sealed(self) -> List<u8> { checksum.seal(@contents, @number) }
+
+// Makes the current step last. If nothing was written, there is no step.
+pub fn Store.finish_step(edit self) {
+  state = @head.state
+  if not state.has_unfinished_step() { return }
+
+  @tiles.sync()
+  finished = Mark {
+    steps: state.finished.steps + 1,
+    history_size: state.history_end,
+    block_count: @block_count,
+  }
+
+  @head.save(State { ..state, finished })
+}
+
+// Reverses everything after the mark. From the first write on, the head calls all of that an
+// unfinished step, so if this is cut short, the next run starts it again.
+fn Store.go_back_to(edit self, mark: Mark) {
+  @head.save(State { ..@head.state, finished: mark })
+  var end = @head.state.history_end
+  while end > mark.history_size {
+    :overwrote(number, changes) = @history.read_back(edit end) else continue
+    var sealed = @read_sealed(number)
+    changes.restore(edit sealed)
+    @tiles.write_at(number * block_size, sealed)
+  }
+
+  @tiles.resize(mark.block_count * block_size)
+  @tiles.sync()
+  @block_count = mark.block_count
+  @head.save(State { ..@head.state, history_end: mark.history_size })
+  @history.file.resize(mark.history_size)
+}
