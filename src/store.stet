@@ -2,7 +2,7 @@
 //
 // Before a block is overwritten, the difference that reverses the write is saved in the history,
 // and the head says so. A step is finished by one more write to the head. Whoever opens the store
-// and finds an unfinished step reverses it.
+// and finds an unfinished step reverses it, and undo just declares the last step unfinished.
 import io
 import ./checksum { Damaged }
 import ./difference { block_size }
@@ -142,6 +142,21 @@ pub fn Store.finish_step(edit self) {
   }
 
   @head.save(State { ..state, finished })
+}
+
+// Reverses the last finished step, just as recovery would. Returns false if there is none.
+pub fn Store.undo(edit self) -> Bool {
+  require not @head.state.has_unfinished_step()
+
+  if @steps() == 0 { return false }
+
+  // This reads all of the step's records, so a damaged one stops the undo before it has begun.
+  var end = @head.state.finished.history_size
+  loop {
+    :began(before) = @history.read_back(edit end) else continue
+    @go_back_to(before)
+    return true
+  }
 }
 
 // Reverses everything after the mark. From the first write on, the head calls all of that an

@@ -82,3 +82,45 @@ test "a block that is damaged or cut off is reported" {
   if each(true, false) { file.write_at(5000, "?") } else { file.resize(5000) }
   expect saved() fails Damaged { file: "page/canvas.tiles" }
 }
+
+fn undo() -> Bool {
+  var store = Store.open_to_edit("page")
+  store.undo()
+}
+
+test "undo goes back one step at a time, down to the last byte of each file" {
+  first_step()
+  before = copy Fs.files
+  second_step()
+  expect undo()
+  expect Fs.files == before
+  expect undo()
+  expect saved() == [0, 0, 0, 0]
+  expect not undo()
+}
+
+test "a power cut during an undo leaves the step undone or whole" {
+  first_step()
+  second_step()
+  Disk.power_loss_after = each(0..18)
+  _ = undo() catch _ { false }
+  Disk.restart(each(0..4))
+  expect saved() == [1, 2, 0, 0] or saved() == [5, 2, 6, 0]
+}
+
+test "undo and recovery work on a full disk" {
+  first_step()
+  second_step()
+  second_step(is_finished: false)
+  Fs.free_bytes = 0
+  expect undo()
+  expect saved() == [1, 2, 0, 0]
+}
+
+test "damaged history stops an undo before it changes anything" {
+  first_step()
+  second_step()
+  io.open_to_write("page/canvas.history").write_at(100, "?")
+  expect undo() fails Damaged { file: "page/canvas.history" }
+  expect saved() == [5, 2, 6, 0]
+}
