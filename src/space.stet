@@ -1,0 +1,81 @@
+// The store's contents as one run of bytes, behind a cache of a fixed size.
+import io
+import ./checksum { Damaged }
+import ./store { Block, Store, contents_size }
+
+pub type Space { pub store: Store, cache: Map<Size, CachedBlock> = Map(), max_blocks: Int }
+
+data CachedBlock { block: Block, is_changed: Bool = false }
+
+pub fn Space.new(take store: Store, memory: Size) -> Space {
+  Space { store, max_blocks: max(memory / contents_size, 1) }
+}
+
+// Bytes that have never been written are zeros.
+pub fn Space.read(edit self, address: Size, edit into: [u8]) {
+  var done = 0
+  while done < into.size {
+    (number, start, size) = locate(address + done, into.size - done)
+    into[done..done + size].copy_from(@cached(number).block.contents[start..start + size])
+    done += size
+  }
+}
+
+// The space grows at its end, and a write mustn't skip a whole block.
+pub fn Space.write(edit self, address: Size, bytes: [u8]) {
+  var done = 0
+  while done < bytes.size {
+    (number, start, size) = locate(address + done, bytes.size - done)
+    edit cached = @cached(number)
+    cached.block.contents[start..start + size].copy_from(bytes[done..done + size])
+    cached.is_changed = true
+    done += size
+  }
+}
+
+pub fn Space.read_word(edit self, address: Size) -> u64 {
+  var bytes = [u8(0); 8]
+  @read(address, edit bytes)
+  bytes.load_le64(0)
+}
+
+pub fn Space.write_word(edit self, address: Size, word: u64) { @write(address, word.le_bytes()) }
+
+pub fn Space.read_address(edit self, address: Size) -> Size {
+  Size.of(@read_word(address)) else fail @store.damage()
+}
+
+pub fn Space.write_address(edit self, address: Size, target: Size) {
+  @write_word(address, u64(target))
+}
+
+pub fn Space.finish_step(edit self) {
+  @empty_cache()
+  @store.finish_step()
+}
+
+// Returns the block that has this address, where in it that is, and how much of `wanted` fits.
+fn locate(address: Size, wanted: Size) -> (Size, Size, Size) {
+  start = address % contents_size
+  (address / contents_size, start, min(wanted, contents_size - start))
+}
+
+fn Space.cached(edit self, number: Size) -> edit CachedBlock fails Damaged | io.Error {
+  if not @cache.has(number) {
+    if @cache.size >= @max_blocks { @empty_cache() }
+    @cache[number] = CachedBlock { block: @store.read(number) }
+  }
+
+  @cache[number]
+}
+
+// All the changed blocks go out together, since each write to the store waits for the disk.
+fn Space.empty_cache(edit self) {
+  var changed = List<Block>()
+  for _, cached in replace(edit @cache, Map()) {
+    if cached.is_changed { changed.push(cached.block) }
+  }
+
+  changed.sort_by_int(block => block.number)
+  @store.write(changed)
+}
