@@ -30,6 +30,9 @@ pub type TileLength = Int where 1 <= it <= tile_side
 pub data Patch { left: Int, top: Int, right: Int, bottom: Int }
   where 0 <= left < right <= tile_side and 0 <= top < bottom <= tile_side
 
+// A command named a place that the page doesn't have.
+pub type Outside = layers(count: Layer) | page(width: Length, height: Length)
+
 pub fn Color.opposite(self) -> Color {
   if self is :ink { :paper } else { :ink }
 }
@@ -42,10 +45,17 @@ pub fn Layout.columns(self) -> Int { @width.ceil_div(tile_side) }
 
 pub fn Layout.rows(self) -> Int { @height.ceil_div(tile_side) }
 
-pub fn Layout.has_point(self, point: Point) -> Bool { point.x < @width and point.y < @height }
+pub fn Layout.check_point(self, layer: Layer, point: Point) {
+  @check_rectangle(layer, Rectangle { x: point.x, y: point.y, width: 1, height: 1 })
+}
 
-pub fn Layout.has_rectangle(self, area: Rectangle) -> Bool {
-  area.x + area.width <= @width and area.y + area.height <= @height
+pub fn Layout.check_rectangle(self, layer: Layer, area: Rectangle) {
+  claim fails == (layer > @layers or area.x + area.width > @width or area.y + area.height > @height)
+
+  if layer > @layers { fail Outside.layers(@layers) }
+  if area.x + area.width > @width or area.y + area.height > @height {
+    fail Outside.page(@width, @height)
+  }
 }
 
 pub fn Layout.extent(self, spot: Spot) -> Extent {
@@ -69,10 +79,20 @@ test "only the last tiles of a page are cut short" {
 }
 
 test "the last pixel is on the page, and the next isn't" {
-  layout = Layout { width: 10, height: 20, layers: 1 }
-  expect layout.has_point(Point { x: 9, y: 19 })
-  expect not layout.has_point(each(Point { x: 10, y: 19 }, Point { x: 9, y: 20 }))
-  expect layout.has_rectangle(Rectangle { x: 1, y: 1, width: 9, height: 19 })
-  expect not layout.has_rectangle(Rectangle { x: 1, y: 1, width: 10, height: 19 })
-  expect not layout.has_rectangle(Rectangle { x: 1, y: 1, width: 9, height: 20 })
+  layout = Layout { width: 10, height: 20, layers: 2 }
+  expect layout.check_point(2, Point { x: 9, y: 19 }) succeeds
+  expect layout.check_point(3, Point { x: 0, y: 0 }) fails :layers(2)
+  expect layout.check_point(1, each(Point { x: 10, y: 19 }, Point { x: 9, y: 20 })) fails :page(
+    10,
+    20,
+  )
+  expect layout.check_rectangle(1, Rectangle { x: 1, y: 1, width: 9, height: 19 }) succeeds
+  expect layout.check_rectangle(1, Rectangle { x: 1, y: 1, width: 10, height: 19 }) fails :page(
+    10,
+    20,
+  )
+  expect layout.check_rectangle(1, Rectangle { x: 1, y: 1, width: 9, height: 20 }) fails :page(
+    10,
+    20,
+  )
 }

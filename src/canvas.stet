@@ -1,0 +1,91 @@
+// An open page. It keeps a fixed number of tiles decoded in memory, and codes them as they leave.
+import io
+import ./bitmap { Bitmap }
+import ./checksum { Damaged }
+import ./directory { Census }
+import ./geometry { Color, Layout, Spot }
+import ./space { Space }
+import ./store { Store }
+import ./tile { Tile }
+
+pub type Canvas {
+  pub readonly layout: Layout,
+  space: Space,
+  cache: Map<Spot, CachedTile> = Map(),
+  max_tiles: Int,
+  changed_pixels: Int = 0,
+}
+
+data CachedTile { tile: Tile, is_changed: Bool = false }
+
+// `memory` is the number of bytes that the caches may take.
+pub fn open_to_read(folder: Path, memory: Size) -> Canvas {
+  Canvas.new(Store.open_to_read(folder), memory)
+}
+
+// Runs `paint` as one step, which happens whole or not at all, and returns how many pixels changed.
+pub fn change<E>(folder: Path, memory: Size, paint: fn(edit Canvas) fails E) -> Int {
+  var canvas = Canvas.new(Store.open_to_edit(folder), memory)
+  paint(edit canvas)
+  canvas.empty_cache()
+  canvas.space.finish_step()
+  canvas.changed_pixels
+}
+
+// The blocks get a smaller share, since saving them takes up to twice their size again.
+fn Canvas.new(take store: Store, memory: Size) -> Canvas {
+  Canvas {
+    layout: store.layout(),
+    space: Space.new(store, memory / 8),
+    max_tiles: max(memory * 5 / 8 / tile.raw_size, 1),
+  }
+}
+
+pub fn Canvas.steps(self) -> Size { @space.store.steps() }
+
+// Counts the tiles as they are saved.
+pub fn Canvas.census(edit self) -> Census { directory.census(edit @space) }
+
+// Calls `look` with the tile at this spot.
+pub fn Canvas.with_tile<T: Owned>(edit self, spot: Spot, look: fn(Tile) -> T) -> T {
+  look(@cached(spot).tile)
+}
+
+// The mask has to be within the tile's part of the page.
+pub fn Canvas.paint(edit self, spot: Spot, mask: Bitmap, color: Color) {
+  extent = @layout.extent(spot)
+  @edit_tile(spot, (edit tile) => tile.paint(extent, mask, color))
+}
+
+pub fn Canvas.paint_all(edit self, spot: Spot, color: Color) {
+  extent = @layout.extent(spot)
+  @edit_tile(spot, (edit tile) => tile.paint_all(extent, color))
+}
+
+// `paint` returns how many pixels it changed.
+fn Canvas.edit_tile(edit self, spot: Spot, paint: fn(edit Tile) -> Int) {
+  edit cached = @cached(spot)
+  changed = paint(edit cached.tile)
+  if changed > 0 { cached.is_changed = true }
+  @changed_pixels += changed
+}
+
+fn Canvas.cached(edit self, spot: Spot) -> edit CachedTile fails Damaged | io.Error {
+  if not @cache.has(spot) {
+    if @cache.size >= @max_tiles { @empty_cache() }
+    tile = directory.load(edit @space, spot).decode() else fail @space.store.damage()
+    @cache[spot] = CachedTile { tile }
+  }
+
+  @cache[spot]
+}
+
+fn Canvas.empty_cache(edit self) {
+  for spot, cached in @cache {
+    if cached.is_changed {
+      directory.save(edit @space, spot, cached.tile.encode(@layout.extent(spot)))
+    }
+  }
+
+  @cache.clear()
+}
