@@ -1,5 +1,5 @@
 // One bit for each pixel of a tile. It holds either a tile's ink or a set of pixels to work on.
-import ./geometry { Color, Patch, tile_side }
+import ./geometry { Color, Patch, Point, tile_side }
 
 pub const words_per_row = tile_side / 64
 pub const word_count = words_per_row * tile_side
@@ -11,6 +11,7 @@ pub data Bitmap { words: List<u64> } where words.size == word_count
 
 // A pixel's x or y within its tile.
 pub type Offset = Int where 0 <= it < tile_side
+pub type WordIndex = Int where 0 <= it < word_count
 
 pub fn Bitmap.empty() -> Bitmap { Bitmap { words: List.filled(word_count, u64(0)) } }
 
@@ -29,6 +30,11 @@ pub fn bits_between(low: Int, high: Int) -> u64 {
   require 0 <= low < high <= 64
 
   (all_bits <<% low) & (all_bits >> (64 - high))
+}
+
+// Returns which word of its tile's bitmap has this pixel.
+pub fn word_index(point: Point) -> WordIndex {
+  point.y % tile_side * words_per_row + point.x % tile_side / 64
 }
 
 pub fn Bitmap.has(self, x: Offset, y: Offset) -> Bool {

@@ -3,7 +3,7 @@ import io
 import ./bitmap { Bitmap }
 import ./checksum { Damaged }
 import ./directory { Census }
-import ./geometry { Color, Layout, Spot }
+import ./geometry { Color, Layer, Layout, Point, Spot }
 import ./space { Space }
 import ./store { Store }
 import ./tile { Tile }
@@ -46,9 +46,9 @@ pub fn Canvas.steps(self) -> Size { @space.store.steps() }
 // Counts the tiles as they are saved.
 pub fn Canvas.census(edit self) -> Census { directory.census(edit @space) }
 
-// Calls `look` with the tile at this spot.
-pub fn Canvas.with_tile<T: Owned>(edit self, spot: Spot, look: fn(Tile) -> T) -> T {
-  look(@cached(spot).tile)
+// Returns the bitmap's word that has this pixel. Its bits past the page's edge mean nothing.
+pub fn Canvas.word_at(edit self, layer: Layer, point: Point) -> u64 {
+  @cached(point.spot(layer)).tile.word(bitmap.word_index(point))
 }
 
 // The mask has to be within the tile's part of the page.

@@ -1,7 +1,7 @@
 // A tile in memory, and the four forms in which it's saved.
 must only panic explicitly
 
-import ./bitmap { Bitmap, word_count }
+import ./bitmap { Bitmap, WordIndex, all_bits, word_count }
 import ./geometry { Color, Extent }
 import ./runs
 
@@ -12,6 +12,14 @@ pub type Form = blank | solid | runs | raw
 pub data Coded { form: Form, bytes: List<u8> = [] }
 
 pub const raw_size = word_count * 8
+
+pub fn Tile.word(self, index: WordIndex) -> u64 {
+  match self {
+    :plain(:paper) => 0
+    :plain(:ink) => all_bits
+    :drawn(ink) => ink.words[index]
+  }
+}
 
 // Gives the pixels in `mask` this color, and returns how many had the other one.
 pub fn Tile.paint(edit self, extent: Extent, mask: Bitmap, color: Color) -> Int {
