@@ -53,10 +53,14 @@ pub simd fn Bitmap.count(self) -> Int { @words.sum(word => word.count_ones()) }
 pub simd fn Bitmap.paint(edit self, mask: Bitmap, color: Color) -> Int {
   var changed = 0
   for at in 0..word_count {
-    flipped = mask.words[at] & if color is :ink { ~@words[at] } else { @words[at] }
-    @words[at] ^= flipped
-    changed += flipped.count_ones()
+    changed += paint_word(edit @words[at], mask.words[at], color)
   }
 
   changed
+}
+
+pub inline fn paint_word(edit word: u64, mask: u64, color: Color) -> Int {
+  flipped = mask & if color is :ink { ~word } else { word }
+  word ^= flipped
+  flipped.count_ones()
 }

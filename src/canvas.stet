@@ -57,6 +57,13 @@ pub fn Canvas.paint(edit self, spot: Spot, mask: Bitmap, color: Color) {
   @edit_tile(spot, (edit tile) => tile.paint(extent, mask, color))
 }
 
+// Paints some of the pixels in the bitmap's word that has this one. They have to be on the page.
+pub fn Canvas.paint_word_at(edit self, layer: Layer, point: Point, mask: u64, color: Color) {
+  spot = point.spot(layer)
+  extent = @layout.extent(spot)
+  @edit_tile(spot, (edit tile) => tile.paint_word(extent, bitmap.word_index(point), mask, color))
+}
+
 pub fn Canvas.paint_all(edit self, spot: Spot, color: Color) {
   extent = @layout.extent(spot)
   @edit_tile(spot, (edit tile) => tile.paint_all(extent, color))

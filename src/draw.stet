@@ -1,7 +1,7 @@
 // Paints shapes on one layer.
 import ./bitmap { Bitmap }
 import ./canvas { Canvas }
-import ./geometry { Color, Layer, Patch, Rectangle, Spot, tile_side }
+import ./geometry { Color, Coordinate, Layer, Patch, Point, Rectangle, Spot, tile_side }
 
 pub data Pen { layer: Layer, color: Color }
 
@@ -26,4 +26,26 @@ pub fn rectangle(edit canvas: Canvas, pen: Pen, area: Rectangle) {
       }
     }
   }
+}
+
+// Draws a line that is one pixel wide. It has the same pixels whichever end it starts from.
+pub fn line(edit canvas: Canvas, pen: Pen, one_end: Point, other_end: Point) {
+  canvas.layout.check_point(pen.layer, one_end)
+  canvas.layout.check_point(pen.layer, other_end)
+  is_in_order = (one_end.y, one_end.x) <= (other_end.y, other_end.x)
+  (from, to) = if is_in_order { (one_end, other_end) } else { (other_end, one_end) }
+  steps = max((to.x - from.x).abs(), (to.y - from.y).abs())
+  for step in 0..=steps {
+    point = Point { x: along(from.x, to.x, step, steps), y: along(from.y, to.y, step, steps) }
+    canvas.paint_word_at(pen.layer, point, u64(1) << (point.x % 64), pen.color)
+  }
+}
+
+// Returns the coordinate that is nearest to `step / steps` of the way between the two.
+fn along(from: Coordinate, to: Coordinate, step: Coordinate, steps: Coordinate) -> Coordinate {
+  require step <= steps
+
+  if steps == 0 { return from }
+  distance = ((to - from).abs() * step + steps / 2) / steps
+  if from <= to { from + distance } else { from - distance }
 }

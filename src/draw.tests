@@ -38,3 +38,9 @@ test "painting that changes nothing isn't a step" {
   expect paint(eraser, Rectangle { x: 5, y: 0, width: 595, height: 300 }) == 0
   expect canvas.open_to_read("page", 0).steps() == 0
 }
+
+test "the longest line reaches its ends without overflow" {
+  last = 2_147_483_646
+  expect along(0, last, last, last) == last and along(last, 0, last, last) == 0
+  expect along(0, 1, last / 2 - 1, last) == 0 and along(0, 1, last / 2, last) == 1
+}

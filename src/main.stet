@@ -7,7 +7,7 @@ import ./canvas { Canvas }
 import ./checksum { Damaged }
 import ./draw { Pen }
 import ./export
-import ./geometry { Coordinate, Layer, Layout, Length, Outside, Rectangle }
+import ./geometry { Coordinate, Layer, Layout, Length, Outside, Point, Rectangle }
 import ./store { FolderProblem, Store }
 
 // Keeps a huge black-and-white drawing in the folder PAGE. Pixel 0 0 is at the top left.
@@ -28,6 +28,8 @@ type Command =
 type Shape =
   // a filled rectangle
   | rect(x: Coordinate, y: Coordinate, width: Length, height: Length, PenOptions)
+  // a line that is one pixel wide
+  | line(x1: Coordinate, y1: Coordinate, x2: Coordinate, y2: Coordinate, PenOptions)
 
 data NewOptions {
   layers: Layer = 1,  // how many layers it has
@@ -81,6 +83,8 @@ fn draw_shape(edit page: Canvas, shape: Shape) {
   match shape {
     :rect(x, y, width, height, options) =>
       draw.rectangle(edit page, options.pen(), Rectangle { x, y, width, height })
+    :line(x1, y1, x2, y2, options) =>
+      draw.line(edit page, options.pen(), Point { x: x1, y: y1 }, Point { x: x2, y: y2 })
   }
 }
 

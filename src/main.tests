@@ -33,6 +33,16 @@ test "drawing, erasing and undoing across a corner of four tiles" with scenarios
   })
 }
 
+test "a line is the same from either end" with scenarios {
+  with_page(() => {
+    expect output_of("draw line 253 254 259 257") == "7 pixels changed\n"
+    expect output_of("draw line 259 257 253 254") == "0 pixels changed\n"
+    expect output_of("draw line 254 257 254 257") == "1 pixel changed\n"
+    expect output_of("export 253 254 7 4") == "#......\n.##....\n...##..\n.#...##\n"
+    expect run_command("page draw line 0 0 600 0").exit_code == 1
+  })
+}
+
 test "layers are separate, and info counts the tiles of them all" with scenarios {
   with_page(() => {
     _ = output_of("draw rect 0 0 256 257 --layer 2")

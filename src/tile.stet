@@ -23,13 +23,27 @@ pub fn Tile.word(self, index: WordIndex) -> u64 {
 
 // Gives the pixels in `mask` this color, and returns how many had the other one.
 pub fn Tile.paint(edit self, extent: Extent, mask: Bitmap, color: Color) -> Int {
-  if edit self is :drawn(ink) { return ink.paint(mask, color) }
   if self == :plain(color) { return 0 }
+  @bitmap(extent).paint(mask, color)
+}
 
-  var ink = @pixels(extent, :ink)
-  changed = ink.paint(mask, color)
-  self = :drawn(ink)
-  changed
+// The same, for a mask of one word.
+pub fn Tile.paint_word(
+  edit self,
+  extent: Extent,
+  index: WordIndex,
+  mask: u64,
+  color: Color,
+) -> Int {
+  if self == :plain(color) { return 0 }
+  bitmap.paint_word(edit @bitmap(extent).words[index], mask, color)
+}
+
+// Returns the tile's ink to edit, giving it a bitmap first if it's plain.
+fn Tile.bitmap(edit self, extent: Extent) -> edit Bitmap {
+  if self is :plain(_) { self = :drawn(@pixels(extent, :ink)) }
+  :drawn(ink) = edit self else panic("the tile has a bitmap now")
+  ink
 }
 
 // Gives every pixel this color, and returns how many had the other one.
