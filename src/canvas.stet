@@ -25,6 +25,15 @@ pub fn open_to_read(folder: Path, memory: Size) -> Canvas {
 
 // Runs `paint` as one step, which happens whole or not at all, and returns how many pixels changed.
 pub fn change<E>(folder: Path, memory: Size, paint: fn(edit Canvas) fails E) -> Int {
+  run_step(folder, memory, paint) catch failure {
+    // Opening the store reverses the step, which gives back the room that it took on the disk. If
+    // this fails too, the next command does it, and the first failure is the one to report.
+    _ = Store.open_to_edit(folder) catch _ {}
+    fail failure
+  }
+}
+
+fn run_step<E>(folder: Path, memory: Size, paint: fn(edit Canvas) fails E) -> Int {
   var canvas = Canvas.new(Store.open_to_edit(folder), memory)
   paint(edit canvas)
   canvas.empty_cache()

@@ -1,9 +1,13 @@
 // Paints shapes on one layer.
+import io
 import ./bitmap { Bitmap }
 import ./canvas { Canvas }
-import ./geometry { Color, Coordinate, Layer, Patch, Point, Rectangle, Spot, tile_side }
+import ./geometry { Color, Coordinate, Layer, Outside, Patch, Point, Rectangle, Spot, tile_side }
 
 pub data Pen { layer: Layer, color: Color }
+
+// This line of a grid has a character other than # and .
+pub data BadGrid { line_number: Int }
 
 pub fn rectangle(edit canvas: Canvas, pen: Pen, area: Rectangle) {
   canvas.layout.check_rectangle(pen.layer, area)
@@ -48,4 +52,38 @@ fn along(from: Coordinate, to: Coordinate, step: Coordinate, steps: Coordinate) 
   if steps == 0 { return from }
   distance = ((to - from).abs() * step + steps / 2) / steps
   if from <= to { from + distance } else { from - distance }
+}
+
+// Paints each # of a grid like those that are exported. A . leaves its pixel as it is.
+pub fn grid(edit canvas: Canvas, pen: Pen, corner: Point, file: io.File) {
+  layout = canvas.layout
+  layout.check_point(pen.layer, corner)
+  outside = Outside.page(layout.width, layout.height)
+  var line_number = 0
+
+  // The limit on a line has room for a byte-order mark and a CR.
+  file.each_line(layout.width + 4, row => {
+    y = corner.y + line_number
+    line_number += 1
+    if row.is_empty() { return }
+    if not row.all(pixel => pixel is '#' | '.') { fail BadGrid { line_number } }
+    if y >= layout.height or corner.x + row.size > layout.width { fail outside }
+    grid_row(edit canvas, pen, Point { x: corner.x, y }, row)
+  }) catch io.Error(error) {
+    // The grid's file isn't the only one that can fail here.
+    if error.reason is :too_large and error.path == file.name { fail outside }
+    fail error
+  }
+}
+
+fn grid_row(edit canvas: Canvas, pen: Pen, start: Point, row: [u8]) {
+  var mask = u64(0)
+  for at, pixel in row {
+    x = start.x + at
+    mask |= u64(Int(pixel == '#')) << (x % 64)
+    if mask != 0 and (x % 64 == 63 or at == row.size - 1) {
+      canvas.paint_word_at(pen.layer, Point { ..start, x }, mask, pen.color)
+      mask = 0
+    }
+  }
 }

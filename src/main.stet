@@ -5,7 +5,7 @@ import cli
 import io
 import ./canvas { Canvas }
 import ./checksum { Damaged }
-import ./draw { Pen }
+import ./draw { BadGrid, Pen }
 import ./export
 import ./geometry { Coordinate, Layer, Layout, Length, Outside, Point, Rectangle }
 import ./store { FolderProblem, Store }
@@ -30,6 +30,8 @@ type Shape =
   | rect(x: Coordinate, y: Coordinate, width: Length, height: Length, PenOptions)
   // a line that is one pixel wide
   | line(x1: Coordinate, y1: Coordinate, x2: Coordinate, y2: Coordinate, PenOptions)
+  // each # in a text file of # and ., with its top left corner at X Y
+  | grid(x: Coordinate, y: Coordinate, file: cli.File, PenOptions)
 
 data NewOptions {
   layers: Layer = 1,  // how many layers it has
@@ -68,7 +70,7 @@ fn run(folder: Path, memory: Size, command: Command) {
     :undo => {
       var opened = Store.open_to_edit(folder)
       if not opened.undo() { fail NothingToUndo {} }
-      Console.print("undone, {opened.steps().with_noun("step", "steps")} left")
+      Console.print("undone, {counted(opened.steps(), "step")} left")
     }
     :export(x, y, width, height, options) => {
       var page = canvas.open_to_read(folder, memory)
@@ -85,11 +87,16 @@ fn draw_shape(edit page: Canvas, shape: Shape) {
       draw.rectangle(edit page, options.pen(), Rectangle { x, y, width, height })
     :line(x1, y1, x2, y2, options) =>
       draw.line(edit page, options.pen(), Point { x: x1, y: y1 }, Point { x: x2, y: y2 })
+    :grid(x, y, file, options) =>
+      draw.grid(edit page, options.pen(), Point { x, y }, io.open(file.path()))
   }
 }
 
-fn print_change(pixels: Int) {
-  Console.print("{pixels.with_noun("pixel", "pixels")} changed")
+fn print_change(pixels: Int) { Console.print("{counted(pixels, "pixel")} changed") }
+
+// The number has no commas, so that scripts can read it.
+fn counted(count: Int, noun: Str) -> Text {
+  if count == 1 { "1 {noun}" } else { "{count} {noun}s" }
 }
 
 fn print_info(take page: Canvas) {
@@ -118,6 +125,8 @@ fn main() -> u8 {
       Outside(:layers(count)) => io.report(refused, "canvas: the page's last layer is {count}")
       Outside(:page(width, height)) =>
         io.report(refused, "canvas: that goes outside the page, which is {width} x {height}")
+      BadGrid(bad) =>
+        io.report(refused, "canvas: line {bad.line_number} of the grid isn't all # and .")
       NothingToUndo(_) => io.report(refused, "canvas: there is nothing to undo")
       Damaged(damage) => io.report(file_trouble, "canvas: {damage}")
       io.Error(error) => io.report(file_trouble, "canvas: {error}")

@@ -1,5 +1,5 @@
 // These tests run the real main on a simulated machine.
-import server/scenarios { CommandResult, run_command, start_command }
+import server/scenarios { CommandResult, run_command, read_file_bytes, start_command, write_file }
 
 // Runs a test's commands on a machine that has a blank page of two layers, with 3 by 2 tiles each.
 fn with_page(scene: fn()) {
@@ -40,6 +40,43 @@ test "a line is the same from either end" with scenarios {
     expect output_of("draw line 254 257 254 257") == "1 pixel changed\n"
     expect output_of("export 253 254 7 4") == "#......\n.##....\n...##..\n.#...##\n"
     expect run_command("page draw line 0 0 600 0").exit_code == 1
+  })
+}
+
+test "a grid paints its # and leaves the rest alone" with scenarios {
+  with_page(() => {
+    write_file("grid", "#.##\r\n\n.#")
+    _ = output_of("draw rect 255 254 1 3")
+    expect output_of("draw grid 254 254 grid") == "3 pixels changed\n"
+    expect output_of("export 254 254 5 3") == "####.\n.#...\n.#...\n"
+    expect output_of("draw grid 254 254 grid --erase") == "4 pixels changed\n"
+    expect output_of("export 254 254 5 3") == ".#...\n.#...\n.....\n"
+  })
+}
+
+test "a screen tone as wide as the page reads back, and is saved raw" with scenarios {
+  with_page(() => {
+    tone = "{"#.".repeat(300)}\r\n{".#".repeat(300)}\r\n".repeat(20)
+    write_file("tone", tone)
+    expect output_of("draw grid 0 0 tone") == "12000 pixels changed\n"
+    expect output_of("export 0 0 600 40") == tone.replace("\r", "")
+    expect output_of("info").contains("9 blank, 0 solid, 1 run-length, 2 raw")
+  })
+}
+
+test "a grid that goes wrong partway leaves nothing behind" with scenarios {
+  with_page(() => {
+    _ = output_of("draw rect 0 0 9 9")
+    before = read_file_bytes("page/canvas.tiles")
+    (last_line, message) = each(
+      ("#x", "line 41 of the grid isn't all # and ."),
+      (".".repeat(600), "that goes outside the page, which is 600 x 300"),
+      (".".repeat(9000), "that goes outside the page, which is 600 x 300"),
+    )
+
+    write_file("grid", "{"#.".repeat(299)}\n".repeat(40) + last_line)
+    expect run_command("page --memory 0 draw grid 1 0 grid") == refusal(message)
+    expect read_file_bytes("page/canvas.tiles") == before
   })
 }
 
