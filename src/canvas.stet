@@ -55,6 +55,17 @@ pub fn Canvas.steps(self) -> Size { @space.store.steps() }
 // Counts the tiles as they are saved.
 pub fn Canvas.census(edit self) -> Census { directory.census(edit @space) }
 
+// Returns the tile's color if it's known to have just one.
+pub fn Canvas.plain_color(edit self, spot: Spot) -> Color? {
+  if @cached(spot).tile is :plain(color) { color } else { none }
+}
+
+// Returns the tile's pixels that are on the page and have this color.
+pub fn Canvas.pixels(edit self, spot: Spot, color: Color) -> Bitmap {
+  extent = @layout.extent(spot)
+  @cached(spot).tile.pixels(extent, color)
+}
+
 // Returns the bitmap's word that has this pixel. Its bits past the page's edge mean nothing.
 pub fn Canvas.word_at(edit self, layer: Layer, point: Point) -> u64 {
   @cached(point.spot(layer)).tile.word(bitmap.word_index(point))

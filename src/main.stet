@@ -7,8 +7,10 @@ import ./canvas { Canvas }
 import ./checksum { Damaged }
 import ./draw { BadGrid, Pen }
 import ./export
+import ./fill { fill }
 import ./geometry { Coordinate, Layer, Layout, Length, Outside, Point, Rectangle }
 import ./store { FolderProblem, Store }
+import ./work_list { WorkList }
 
 // Keeps a huge black-and-white drawing in the folder PAGE. Pixel 0 0 is at the top left.
 data Options {
@@ -20,6 +22,7 @@ data Options {
 type Command =
   | new(width: Length, height: Length, NewOptions)  // make a blank page
   | draw(Shape)                                     // paint a shape
+  | fill(x: Coordinate, y: Coordinate, PenOptions)  // paint the area around a pixel
   | undo                                            // take back the last change
   // print a region
   | export(x: Coordinate, y: Coordinate, width: Length, height: Length, ExportOptions)
@@ -67,6 +70,9 @@ fn run(folder: Path, memory: Size, command: Command) {
       store.create(folder, Layout { width, height, layers: options.layers })
     :draw(shape) =>
       print_change(canvas.change(folder, memory, (edit page) => draw_shape(edit page, shape)))
+    :fill(x, y, options) => print_change(canvas.change(folder, memory, (edit page) => {
+      fill(edit page, options.pen(), Point { x, y }, WorkList.new(folder, memory))
+    }))
     :undo => {
       var opened = Store.open_to_edit(folder)
       if not opened.undo() { fail NothingToUndo {} }

@@ -80,6 +80,23 @@ test "a grid that goes wrong partway leaves nothing behind" with scenarios {
   })
 }
 
+test "a fill crosses tile borders, and stops at a thin diagonal line" with scenarios {
+  with_page(() => {
+    for ends in ["256 253 259 256", "259 256 256 259", "256 259 253 256", "253 256 256 253"] {
+      _ = output_of("draw line {ends}")
+    }
+
+    expect output_of("fill 256 253") == "0 pixels changed\n"
+    expect output_of("fill 599 299") == "{600 * 300 - 25} pixels changed\n"
+    expect output_of("export 252 255 9 3") == "###...###\n##.....##\n###...###\n"
+    expect output_of("fill 256 256") == "13 pixels changed\n"
+    expect output_of("info").contains("6 blank, 6 solid, 0 run-length, 0 raw")
+    expect output_of("fill 0 0 --erase") == "180000 pixels changed\n"
+    expect output_of("info").contains("12 blank")
+    expect run_command("page fill 0 300").exit_code == 1
+  })
+}
+
 test "layers are separate, and info counts the tiles of them all" with scenarios {
   with_page(() => {
     _ = output_of("draw rect 0 0 256 257 --layer 2")

@@ -13,23 +13,26 @@ pub data Crossing { spot: Spot, side: Side, pixels: Border }
 
 Crossing is Bytes
 
+// By default, a buffer holds 4,096 crossings.
+const memory_per_crossing = 16 * 1024
+
 pub type WorkList { this_wave: Pile, next_wave: Pile }
 
 // A stack of crossings. When its buffer is full, that's pushed on a stack of chunks in the file.
 // Each chunk is followed by its length.
 type Pile { file: io.File, file_size: Size = 0, buffer: List<Crossing> = [], buffer_size: Int }
 
-// The files lose their names at once. Recovery has no use for them, so a crash shouldn't leave
-// them.
-pub fn WorkList.new(folder: Path, buffer_size: Int) -> WorkList {
-  require buffer_size > 0
-
+// `memory` is the number of bytes that the whole program may keep, of which this takes a small
+// part.
+pub fn WorkList.new(folder: Path, memory: Size) -> WorkList {
+  buffer_size = max(memory / memory_per_crossing, 1)
   WorkList {
     this_wave: Pile { file: nameless_file(folder), buffer_size },
     next_wave: Pile { file: nameless_file(folder), buffer_size },
   }
 }
 
+// Recovery has no use for the work list, so a crash shouldn't leave it behind.
 fn nameless_file(folder: Path) -> io.File {
   path: Path = "{folder}/canvas.work"
   file = io.open_to_write(path, durable: false)

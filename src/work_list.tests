@@ -10,7 +10,7 @@ test "each crossing comes out once, in the wave after its own" (
   buffer_size: BufferSize,
 ) {
   io.make_folders("page")
-  var list = WorkList.new("page", buffer_size)
+  var list = WorkList.new("page", buffer_size * memory_per_crossing)
   var this_wave = List<Crossing>(), next_wave = List<Crossing>()
   for number, action in actions + List.filled(actions.size + 1, Action.pop) {
     if action is :push {
