@@ -1,5 +1,8 @@
 // These tests run the real main on a simulated machine.
-import server/scenarios { CommandResult, run_command, read_file_bytes, start_command, write_file }
+import server/scenarios {
+  CommandResult, check_all_or_nothing, check_concurrent, read_file_bytes, run_command,
+  set_disk_fault, start_command, write_file,
+}
 
 // Runs a test's commands on a machine that has a blank page of two layers, with 3 by 2 tiles each.
 fn with_page(scene: fn()) {
@@ -133,5 +136,93 @@ test "a reader that goes away ends an export with 141" with scenarios {
     process = start_command("page export 0 0 600 300")
     process.close_output()
     expect process.wait_for_exit(1m) == 141
+  })
+}
+
+// The page has tiles of all four forms, and three steps to undo.
+fn with_drawing(scene: fn()) {
+  with_page(() => {
+    write_file("tone", "{"#.".repeat(120)}\n".repeat(40))
+    _ = output_of("draw grid 2 210 tone")
+    _ = output_of("draw line 0 299 599 240")
+    _ = output_of("draw rect 0 0 256 256 --layer 2")
+    scene()
+  })
+}
+
+// These print what the page holds. The first is the one that has to reverse an unfinished step.
+const reads: List<Text> = ["page export 0 200 600 100", "page info"]
+
+// With no memory to spare, a command overwrites blocks several times before it has finished.
+table Change     | arguments: Str {
+  fill           | "page fill 0 0"
+  fill_in_parts  | "page --memory 0 fill 0 0"
+  erase_in_parts | "page --memory 0 draw rect 0 0 590 290 --erase"
+}
+
+test "whatever fails, a change is made completely or not at all" with scenarios {
+  set_time_limit(120s)
+  with_drawing(() => check_all_or_nothing(each(Change.all).arguments, reads: reads))
+}
+
+test "whatever fails, an undo is made completely or not at all" with scenarios {
+  with_page(() => {
+    _ = output_of("draw line 0 299 599 240")
+    _ = output_of("--memory 0 fill 0 0")
+    check_all_or_nothing("page undo", reads: reads)
+  })
+}
+
+test "whatever fails, a page is made completely or not at all" with scenarios {
+  scenarios.run(main, autostart: false, () => {
+    check_all_or_nothing("page new 600 300", reads: ["page info"])
+  })
+}
+
+table Concurrent | arguments: Str {
+  fill           | "page fill 0 0"
+  draw           | "page draw rect 300 0 1 300"
+  undo           | "page undo"
+  export         | "page export 290 250 20 20"
+}
+
+test "two commands at once act as if one ran after the other" (
+  first: Concurrent,
+  second: Concurrent,
+) with scenarios {
+  set_time_limit(120s)
+  with_drawing(() => check_concurrent(first.arguments, second.arguments, reads: reads))
+}
+
+test "a full disk fails a fill, and leaves the page as it was" with scenarios {
+  with_drawing(() => {
+    before = reads.map(arguments => run_command(arguments))
+    set_disk_fault(:full)
+    expect run_command("page fill 0 0").exit_code == 3
+    set_disk_fault(:ok)
+    expect reads.map(arguments => run_command(arguments)) == before
+  })
+}
+
+type PageFile = head | history | tiles
+
+test "a damaged byte is reported, or does no harm" (file: PageFile, position: u32) with scenarios {
+  with_drawing(() => {
+    path = "page/canvas.{file.name}"
+    commands = ["page export 0 200 600 100", "page undo", "page undo", "page export 0 200 600 100"]
+    intact = PageFile.all.map(each_file => read_file_bytes("page/canvas.{each_file.name}") else [])
+    expected = commands.map(arguments => run_command(arguments))
+
+    for at, each_file in PageFile.all { write_file("page/canvas.{each_file.name}", intact[at]) }
+    var damaged = copy intact[Int(file)]
+    damaged[Int(position) % damaged.size] ^= 0x10
+    write_file(path, damaged)
+    for at, arguments in commands {
+      result = run_command(arguments)
+      if result == expected[at] { continue }
+      expect file != :head
+      expect result == CommandResult { exit_code: 3, stderr: "canvas: \"{path}\" is damaged\n" }
+      return
+    }
   })
 }
