@@ -14,11 +14,27 @@ pub data Piece { number: PieceNumber, bytes: PieceBytes }
 type PieceNumber = Int where 0 <= it < piece_count
 type PieceBytes = List<u8> where it.size == piece_size
 
+// Whether the pieces have the byte at this position.
+spec fn covers(pieces: [Piece], at: Int) -> Bool {
+  any piece in pieces { piece.number == at / piece_size }
+}
+
+spec fn are_from(pieces: [Piece], block: [u8]) -> Bool {
+  block.size == block_size and every piece in pieces {
+    every at in 0..piece_size { piece.bytes[at] == block[piece.number * piece_size + at] }
+  }
+}
+
 pub fn between(before: [u8], after: [u8]) -> Difference {
   require before.size == block_size, after.size == block_size
+  claim are_from(result.pieces, before)
+  claim every at in 0..block_size { before[at] == after[at] or covers(result.pieces, at) }
 
   var pieces = List<Piece>()
   for number in 0..piece_count {
+    invariant are_from(pieces, before)
+    invariant every at in 0..number * piece_size { before[at] == after[at] or covers(pieces, at) }
+
     start = number * piece_size
     bytes = before[start..start + piece_size]
     if bytes != after[start..start + piece_size] { pieces.push(Piece { number, bytes }) }
@@ -27,11 +43,49 @@ pub fn between(before: [u8], after: [u8]) -> Difference {
   Difference { pieces }
 }
 
+// The byte at this position once the pieces have been put back.
+spec fn restored(pieces: [Piece], at: Int, byte: u8) -> u8 {
+  require at >= 0
+
+  piece = pieces.last() else return byte
+  if piece.number == at / piece_size {
+    piece.bytes[at % piece_size]
+  } else {
+    restored(pieces[..pieces.size - 1], at, byte)
+  }
+}
+
+proof fn restores_old_byte(pieces: [Piece], before: [u8], at: Int, byte: u8) {
+  require are_from(pieces, before), 0 <= at < block_size
+  require byte == before[at] or covers(pieces, at)
+  claim restored(pieces, at, byte) == before[at]
+}
+
 pub fn Difference.restore(self, edit block: [u8]) {
   require block.size == block_size
+  claim every at in 0..block_size { block[at] == restored(@pieces, at, (old block)[at]) }
 
-  for piece in @pieces {
+  for done, piece in @pieces {
+    invariant every at in 0..block_size {
+      block[at] == restored(@pieces[..done], at, (old block)[at])
+    }
+
     start = piece.number * piece_size
     block[start..start + piece_size].copy_from(piece.bytes)
   }
+}
+
+// A difference brings back the old block from any mix of its old bytes and its new ones.
+pub fn reverses_a_torn_write(before: [u8], after: [u8], take torn: List<u8>) -> Bool {
+  require before.size == block_size, after.size == block_size, torn.size == block_size
+  require every at in 0..block_size { torn[at] == before[at] or torn[at] == after[at] }
+  claim result
+
+  difference = between(before, after)
+  prove every at in 0..block_size { restored(difference.pieces, at, torn[at]) == before[at] } by {
+    restores_old_byte(difference.pieces, before, at, torn[at])
+  }
+
+  difference.restore(edit torn)
+  torn == before
 }

@@ -49,6 +49,12 @@ pub fn Head.read(take file: io.File) -> Head {
 pub fn Head.confirm(self) { @write_copy(@state, @source) }
 
 pub fn Head.save(edit self, state: State) {
+  claim if succeeds { @state == state }
+  claim if succeeds { io.File.write_at returned _ }
+  claim if succeeds {
+    after io.File.write_at(_, _, _) returned _ { io.File.sync returned _ }
+  }
+
   @write_copy(state, 1 - @source)
   @write_copy(state, @source)
   @state = state

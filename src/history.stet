@@ -22,6 +22,9 @@ pub fn History.of(take file: io.File) -> History { History { file } }
 // Writes the records at `start`, makes them durable, and returns where they end.
 pub fn History.save(self, start: Size, records: [Record]) -> Size {
   claim if succeeds { result >= start }
+  claim if succeeds {
+    after io.File.write_at(_, _, _) returned _ { io.File.sync returned _ }
+  }
 
   var out = List<u8>()
   for record in records {

@@ -105,12 +105,26 @@ fn Store.read_sealed(self, number: Size) -> List<u8> {
 // Writes the blocks as part of the current step, which begins here if there is none. Each is listed
 // once, and new blocks come in order, with no gaps.
 pub fn Store.write(edit self, blocks: [Block]) {
+  // Nothing is overwritten until the history has a difference for it, and the head points past
+  // that.
+  claim before Store.overwrite(_, block) {
+    any History.save(_, _, records) returned end {
+      (block.number >= old @head.state.finished.block_count
+          or has_difference(records, block.number))
+        and any Head.save(_, saved) returned _ { saved.history_end == end }
+    }
+  }
+
   if blocks.is_empty() { return }
 
   state = @head.state
   var records = List<Record>()
   if not state.has_unfinished_step() { records.push(:began(state.finished)) }
-  for block in blocks {
+  for done, block in blocks {
+    invariant every earlier in blocks[..done] {
+      earlier.number >= state.finished.block_count or has_difference(records, earlier.number)
+    }
+
     // A block that this step added needs no difference, since going back cuts it off.
     if block.number >= state.finished.block_count { continue }
     changes = difference.between(@read_sealed(block.number), block.sealed())
@@ -119,6 +133,10 @@ pub fn Store.write(edit self, blocks: [Block]) {
 
   @head.save(State { ..state, history_end: @history.save(state.history_end, records) })
   for block in blocks { @overwrite(block) }
+}
+
+spec fn has_difference(records: [Record], number: Int) -> Bool {
+  any record in records { record is :overwrote(block, _) and block == number }
 }
 
 fn Store.overwrite(edit self, block: Block) {
@@ -131,6 +149,10 @@ fn Block.sealed(self) -> List<u8> { checksum.seal(@contents, @number) }
 
 // Makes the current step last. If nothing was written, there is no step.
 pub fn Store.finish_step(edit self) {
+  claim before Head.save(_, _) {
+    any io.File.sync(file) returned _ { file.name == old @tiles.name }
+  }
+
   state = @head.state
   if not state.has_unfinished_step() { return }
 
