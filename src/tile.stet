@@ -81,12 +81,24 @@ pub fn Tile.encode(self, extent: Extent) -> Coded {
 }
 
 fn encode_bitmap(ink: Bitmap, extent: Extent) -> Coded {
+  claim (result.form is :blank) == ink.is_empty()
+  claim (result.form is :solid) == (not ink.is_empty() and ink == Bitmap.of(extent.patch()))
+  claim result.bytes.size
+    == if result.form is :blank | :solid { 0 } else { min(runs.code_of(ink).size, raw_size) }
+  claim if result.form is :runs | :raw { result.decode() == Tile.drawn(ink) }
+
   if ink.is_empty() { return Coded { form: :blank } }
   if ink == Bitmap.of(extent.patch()) { return Coded { form: :solid } }
   if runs.encode(ink, raw_size) is some(bytes) { return Coded { form: :runs, bytes } }
 
   var bytes = List.filled(raw_size, u8(0))
-  for at, word in ink.words { bytes.store_le64(at * 8, word) }
+  for at, word in ink.words {
+    invariant bytes.size == raw_size
+    invariant every done in 0..at { bytes.load_le64(done * 8) == ink.words[done] }
+
+    bytes.store_le64(at * 8, word)
+  }
+
   Coded { form: :raw, bytes }
 }
 
