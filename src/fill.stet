@@ -31,7 +31,8 @@ pub fn fill(edit canvas: Canvas, pen: Pen, start: Point, take work: WorkList) {
       canvas.paint_all(crossing.spot, pen.color)
     }
 
-    // There's no need to go back to the pixels that the fill came from.
+    // There's no need to go back to the pixels that the fill came from. A full border may have
+    // bits beyond the page's edge, which do no harm, as those pixels have neither color.
     edit entrance = painted[Int(crossing.side)]
     entrance = entrance.without(crossing.pixels)
     leave_tile(edit work, layout, crossing.spot, painted)

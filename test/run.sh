@@ -1,5 +1,6 @@
 #!/bin/sh
-# Tries each command on the built program, $PROGRAM. It runs in an empty folder.
+# Tries each command on the built program, $PROGRAM, at the far corner of the largest page that
+# there can be. It runs in an empty folder.
 set -eu
 
 # Runs a command on the page, and compares all that it prints with the first argument.
@@ -10,8 +11,18 @@ expect() {
   [ "$(cat out)" = "$expected" ] || { echo "$*: expected '$expected', but got '$(cat out)'"; exit 1; }
 }
 
-expect '' new 100000 100000
-expect '4 pixels changed' draw rect 255 255 2 2
-expect '.##.' export 254 256 4 1
-expect 'undone, 0 steps left' undo
-expect '....' export 254 256 4 1
+last=2147483646
+near=$((last - 999))
+top='--layer 65535'
+printf '#.#\n' > grid
+
+expect '' new $((last + 1)) $((last + 1)) --layers 65535
+expect '1000 pixels changed' draw line $near $last $last $near $top
+expect '499500 pixels changed' fill $last $last $top
+expect '2 pixels changed' draw grid $((last - 2)) $last grid --erase $top
+expect '1 pixel changed' draw rect $((last - 4)) $last 1 1 --erase $top
+expect '#.#.#.' export $((last - 5)) $last 6 1 $top
+expect 'undone, 3 steps left' undo
+expect 'undone, 2 steps left' undo
+expect '######' export $((last - 5)) $last 6 1 $top
+expect '......' export $((last - 5)) $last 6 1
