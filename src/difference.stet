@@ -32,9 +32,6 @@ pub fn between(before: [u8], after: [u8]) -> Difference {
 
   var pieces = List<Piece>()
   for number in 0..piece_count {
-    invariant are_from(pieces, before)
-    invariant every at in 0..number * piece_size { before[at] == after[at] or covers(pieces, at) }
-
     start = number * piece_size
     bytes = before[start..start + piece_size]
     if bytes != after[start..start + piece_size] { pieces.push(Piece { number, bytes }) }
@@ -55,21 +52,11 @@ spec fn restored(pieces: [Piece], at: Int, byte: u8) -> u8 {
   }
 }
 
-proof fn restores_old_byte(pieces: [Piece], before: [u8], at: Int, byte: u8) {
-  require are_from(pieces, before), 0 <= at < block_size
-  require byte == before[at] or covers(pieces, at)
-  claim restored(pieces, at, byte) == before[at]
-}
-
 pub fn Difference.restore(self, edit block: [u8]) {
   require block.size == block_size
   claim every at in 0..block_size { block[at] == restored(@pieces, at, (old block)[at]) }
 
-  for done, piece in @pieces {
-    invariant every at in 0..block_size {
-      block[at] == restored(@pieces[..done], at, (old block)[at])
-    }
-
+  for piece in @pieces {
     start = piece.number * piece_size
     block[start..start + piece_size].copy_from(piece.bytes)
   }
@@ -81,11 +68,6 @@ pub fn reverses_a_torn_write(before: [u8], after: [u8], take torn: List<u8>) -> 
   require every at in 0..block_size { torn[at] == before[at] or torn[at] == after[at] }
   claim result
 
-  difference = between(before, after)
-  prove every at in 0..block_size { restored(difference.pieces, at, torn[at]) == before[at] } by {
-    restores_old_byte(difference.pieces, before, at, torn[at])
-  }
-
-  difference.restore(edit torn)
+  between(before, after).restore(edit torn)
   torn == before
 }

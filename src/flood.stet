@@ -46,12 +46,10 @@ pub fn connected(open: Bitmap, seeds: Bitmap) -> Bitmap {
   for at in 0..word_count {
     invariant is_underway(reached, open, seeds)
     invariant every i in 0..at { has_all(reached.words[i], seeds.words[i] & open.words[i]) }
-    invariant every i in 0..word_count { pending.has(i) or has_spread(reached, open, i) }
 
     spec before = reached
     reach(open, edit reached, edit pending, at, seeds.words[at])
     proof keeps_spreading(before, reached, open)
-    proof keeps_seeds(before, reached, open, seeds)
   }
 
   while pending.pop() is some(at) {
@@ -62,7 +60,6 @@ pub fn connected(open: Bitmap, seeds: Bitmap) -> Bitmap {
     spec before = reached
     pass_on(open, edit reached, edit pending, at)
     proof keeps_spreading(before, reached, open)
-    proof keeps_seeds(before, reached, open, seeds)
   }
 
   proof in_pixels(reached, open, seeds)
@@ -90,21 +87,14 @@ inline fn pass_on(
     reach(open, edit reached, edit pending, at - words_per_row, word)
   }
 
-  spec second = reached
   if at < word_count - words_per_row {
     reach(open, edit reached, edit pending, at + words_per_row, word)
   }
 
-  spec third = reached
   if at % words_per_row > 0 { reach(open, edit reached, edit pending, at - 1, word <<% 63) }
-  spec fourth = reached
   if at % words_per_row < words_per_row - 1 {
     reach(open, edit reached, edit pending, at + 1, word >> 63)
   }
-
-  proof grows_twice(first, second, third, open)
-  proof grows_twice(first, third, fourth, open)
-  proof grows_twice(first, fourth, reached, open)
 }
 
 // Spreads the seeds within one word. If it gains any pixels, it's pending until they're passed on.

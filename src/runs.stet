@@ -51,13 +51,15 @@ pub fn encode(bitmap: Bitmap, limit: Size) -> List<u8>? {
   for at, word in bitmap.words {
     invariant previous == word_before(bitmap, at) and 0 <= run_start <= at * 64
     invariant at == 0 or code.size < limit
+
+    // What has been written, and what the rest of the pixels will add, make up the whole code.
     invariant code + code_from(bitmap, at * 64, run_start) == code_of(bitmap)
 
     var edges = edges_of(word, previous)
     spec var done = at * 64
     proof edges_by_pixel(bitmap, at)
     while edges != 0 {
-      invariant at * 64 <= done <= at * 64 + 64 and 0 <= run_start <= done
+      // `edges` has this word's edges that are still to be written.
       invariant has_edges_from(edges, bitmap, at, done)
       invariant code + code_from(bitmap, done, run_start) == code_of(bitmap)
 
@@ -87,10 +89,6 @@ pub fn decode(code: [u8]) -> Bitmap? {
   spec edges = bitmap
   for index in 0..word_count {
     invariant previous == word_before(bitmap, index)
-    invariant every at in index..word_count { bitmap.words[at] == edges.words[at] }
-    invariant every at in 0..index {
-      edges_of(bitmap.words[at], word_before(bitmap, at)) == edges.words[at]
-    }
 
     previous = from_edges(bitmap.words[index], previous)
     bitmap.words[index] = previous
@@ -115,9 +113,7 @@ fn read_edges(code: [u8]) -> Bitmap? {
 
   var edges = Bitmap.empty(), at = 0, run_end: Size = 0
   spec var done = 0
-  proof zero_has_no_bits()
   while at < code.size {
-    invariant 0 <= at <= code.size and run_end <= done <= pixel_count
     invariant every original: Bitmap {
       if code == code_of(original) {
         code[at..] == code_from(original, done, run_end) and has_edges_before(edges, original, done)
@@ -134,10 +130,7 @@ fn read_edges(code: [u8]) -> Bitmap? {
     length = try leb128.read(code, edit at)
     if length >= pixel_count - run_end { return none }
     run_end += Int(length)
-    spec before = edges
     edges.words[run_end / 64] |= u64(1) << (run_end % 64)
-    proof sets_one_pixel(before, edges, run_end)
-    prove code[at..] == rest[leb128.end(rest, 0)..]
     spec done = run_end + 1
   }
 

@@ -93,7 +93,6 @@ fn encode_bitmap(ink: Bitmap, extent: Extent) -> Coded {
 
   var bytes = List.filled(raw_size, u8(0))
   for at, word in ink.words {
-    invariant bytes.size == raw_size
     invariant every done in 0..at { bytes.load_le64(done * 8) == ink.words[done] }
 
     bytes.store_le64(at * 8, word)

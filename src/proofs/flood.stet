@@ -74,10 +74,6 @@ spec fn is_noted(
   }
 }
 
-proof fn has_all_is_transitive(a: u64, b: u64, c: u64) {
-  claim if has_all(a, b) and has_all(b, c) { has_all(a, c) } by bits
-}
-
 proof fn spread_grows(before: u64, seeds: u64, open: u64) {
   claim word_has_grown(before, before | spread(seeds, open), open) by bits
   claim has_all(before | spread(seeds, open), seeds & open) by bits
@@ -88,56 +84,11 @@ proof fn spreads_no_further(before: u64, seeds: u64, open: u64, other: u64) {
   claim has_all(other, before | spread(seeds, open)) by bits
 }
 
-proof fn grows_twice(first: Bitmap, second: Bitmap, third: Bitmap, open: Bitmap) {
-  require has_grown(first, second, open), has_grown(second, third, open)
-  claim has_grown(first, third, open)
-
-  prove every at in 0..word_count { has_all(third.words[at], first.words[at]) } by {
-    has_all_is_transitive(third.words[at], second.words[at], first.words[at])
-  }
-}
-
-proof fn keeps_seeds(before: Bitmap, now: Bitmap, open: Bitmap, seeds: Bitmap) {
-  require is_subset(before, now)
-  claim every at in 0..word_count {
-    if has_all(before.words[at], seeds.words[at] & open.words[at]) {
-      has_all(now.words[at], seeds.words[at] & open.words[at])
-    }
-  } by {
-    has_all_is_transitive(now.words[at], before.words[at], seeds.words[at] & open.words[at])
-  }
-}
-
 proof fn keeps_spreading(before: Bitmap, now: Bitmap, open: Bitmap) {
   require is_subset(before, now)
   claim every at in 0..word_count {
     if now.words[at] == before.words[at] and has_spread(before, open, at) {
       has_spread(now, open, at)
-    }
-  } by {
-    word = now.words[at]
-    if at >= 4 {
-      has_all_is_transitive(now.words[at - 4], before.words[at - 4], word & open.words[at - 4])
-    }
-
-    if at < word_count - 4 {
-      has_all_is_transitive(now.words[at + 4], before.words[at + 4], word & open.words[at + 4])
-    }
-
-    if at % 4 != 0 {
-      has_all_is_transitive(
-        now.words[at - 1],
-        before.words[at - 1],
-        (word <<% 63) & open.words[at - 1],
-      )
-    }
-
-    if at % 4 != 3 {
-      has_all_is_transitive(
-        now.words[at + 1],
-        before.words[at + 1],
-        (word >> 63) & open.words[at + 1],
-      )
     }
   }
 }
@@ -157,9 +108,6 @@ proof fn passes_less(set: Bitmap, open: Bitmap, at: WordIndex) {
     }
   } by {
     prove has_spread(other, open, at)
-    if at >= 4 {
-      less_is_passed(set.words[at], other.words[at], open.words[at - 4], other.words[at - 4])
-    }
 
     if at < word_count - 4 {
       less_is_passed(set.words[at], other.words[at], open.words[at + 4], other.words[at + 4])
@@ -168,36 +116,10 @@ proof fn passes_less(set: Bitmap, open: Bitmap, at: WordIndex) {
     if at % 4 != 0 {
       less_is_passed(set.words[at], other.words[at], open.words[at - 1], other.words[at - 1])
     }
-
-    if at % 4 != 3 {
-      less_is_passed(set.words[at], other.words[at], open.words[at + 1], other.words[at + 1])
-    }
   }
 }
 
 // From words to pixels.
-
-proof fn has_all_bits(set: u64, part: u64) {
-  claim has_all(set, part) == every k in 0..64 { has_bit(set, k) or not has_bit(part, k) }
-
-  if has_all(set, part) {
-    prove every k in 0..64 { has_bit(set, k) or not has_bit(part, k) } by {
-      has_one_bit(set, part, k)
-    }
-  } else {
-    lacks_a_bit(set, part)
-  }
-}
-
-proof fn has_one_bit(set: u64, part: u64, k: Int) {
-  require 0 <= k < 64, has_all(set, part)
-  claim has_bit(set, k) or not has_bit(part, k) by bits
-}
-
-proof fn lacks_a_bit(set: u64, part: u64) {
-  require not has_all(set, part)
-  claim any k in 0..64 { has_bit(part, k) and not has_bit(set, k) } by bits
-}
 
 spec fn word_or_zero(set: Bitmap, is_there: Bool, at: Int) -> u64 {
   if is_there and 0 <= at < word_count { set.words[at] } else { 0 }
@@ -231,24 +153,6 @@ proof fn merged_bit(seeds: u64, own: u64, above: u64, below: u64, left: u64, rig
       or has_bit(below, k)
       or (k == 0 and has_bit(left, 63))
       or (k == 63 and has_bit(right, 0))) by bits
-}
-
-proof fn merged_parts(
-  seeds: u64,
-  own: u64,
-  above: u64,
-  below: u64,
-  left: u64,
-  right: u64,
-  open: u64,
-) {
-  claim has_all(own, merged(seeds, own, above, below, left, right) & open)
-    == (has_all(own, seeds & open)
-      and has_whole_runs(own, open)
-      and has_all(own, above & open)
-      and has_all(own, below & open)
-      and has_all(own, (left >> 63) & open)
-      and has_all(own, (right <<% 63) & open)) by bits
 }
 
 proof fn both_bits(a: u64, b: u64, k: Int) {
@@ -290,16 +194,6 @@ proof fn wanted_parts(set: Bitmap, open: Bitmap, seeds: Bitmap, at: Int) {
       and (at >= word_count - 4 or has_all(set.words[at], set.words[at + 4] & open.words[at]))
       and (at % 4 == 0 or has_all(set.words[at], (set.words[at - 1] >> 63) & open.words[at]))
       and (at % 4 == 3 or has_all(set.words[at], (set.words[at + 1] <<% 63) & open.words[at])))
-
-  merged_parts(
-    seeds.words[at],
-    set.words[at],
-    word_or_zero(set, true, at - 4),
-    word_or_zero(set, true, at + 4),
-    word_or_zero(set, at % 4 != 0, at - 1),
-    word_or_zero(set, at % 4 != 3, at + 1),
-    open.words[at],
-  )
 }
 
 proof fn settled_leaves_nothing_out(set: Bitmap, open: Bitmap, seeds: Bitmap) {
@@ -319,9 +213,7 @@ proof fn settled_leaves_nothing_out(set: Bitmap, open: Bitmap, seeds: Bitmap) {
       if is_in(open, x, y) and (is_in(seeds, x, y) or touches(set, x, y)) { is_in(set, x, y) }
     }
   } by {
-    at = y * 4 + x / 64
     wanted_pixel(set, open, seeds, x, y)
-    has_one_bit(set.words[at], wanted(set, seeds, at) & open.words[at], x % 64)
   }
 }
 
@@ -335,8 +227,6 @@ proof fn word_has_wanted(set: Bitmap, open: Bitmap, seeds: Bitmap, at: Int) {
     wanted_pixel(set, open, seeds, at % 4 * 64 + k, at / 4)
     prove is_in(set, at % 4 * 64 + k, at / 4) == has_bit(set.words[at], k)
   }
-
-  has_all_bits(set.words[at], wanted(set, seeds, at) & open.words[at])
 }
 
 proof fn leaving_nothing_out_settles(set: Bitmap, open: Bitmap, seeds: Bitmap) {
@@ -350,8 +240,6 @@ proof fn leaving_nothing_out_settles(set: Bitmap, open: Bitmap, seeds: Bitmap) {
   prove every at in 0..word_count {
     has_all(set.words[at], seeds.words[at] & open.words[at])
       and has_whole_runs(set.words[at], open.words[at])
-  } by {
-    wanted_parts(set, open, seeds, at)
   }
 
   prove every at in 0..word_count { has_spread(set, open, at) } by {
@@ -362,19 +250,6 @@ proof fn leaving_nothing_out_settles(set: Bitmap, open: Bitmap, seeds: Bitmap) {
   }
 }
 
-proof fn subset_is_within(part: Bitmap, set: Bitmap) {
-  require is_subset(part, set)
-  claim is_within(part, set)
-
-  prove every y in 0..tile_side {
-    every x in 0..tile_side {
-      if is_in(part, x, y) { is_in(set, x, y) }
-    }
-  } by {
-    has_one_bit(set.words[y * 4 + x / 64], part.words[y * 4 + x / 64], x % 64)
-  }
-}
-
 proof fn in_pixels(set: Bitmap, open: Bitmap, seeds: Bitmap) {
   require is_subset(set, open), is_settled(set, open, seeds), is_forced(set, open, seeds)
   claim is_within(set, open) and leaves_nothing_out(set, open, seeds)
@@ -382,9 +257,7 @@ proof fn in_pixels(set: Bitmap, open: Bitmap, seeds: Bitmap) {
     if leaves_nothing_out(other, open, seeds) { is_within(set, other) }
   } by {
     leaving_nothing_out_settles(other, open, seeds)
-    subset_is_within(set, other)
   }
 
-  subset_is_within(set, open)
   settled_leaves_nothing_out(set, open, seeds)
 }

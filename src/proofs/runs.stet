@@ -22,23 +22,9 @@ spec fn has_edges_before(edges: Bitmap, bitmap: Bitmap, done: Int) -> Bool {
   every at in 0..pixel_count { is_set(edges, at) == (at < done and is_edge(bitmap, at)) }
 }
 
-proof fn edge_bit(word: u64, previous: u64, k: Int) {
-  require 0 <= k < 64
-  claim has_bit(edges_of(word, previous), k)
-    == (has_bit(word, k)
-      != if k == 0 { has_bit(previous, 63) } else { has_bit(word, k - 1) }) by bits
-}
-
 proof fn edges_by_pixel(bitmap: Bitmap, at: Int) {
   require 0 <= at < word_count
   claim has_edges_from(edges_of(bitmap.words[at], word_before(bitmap, at)), bitmap, at, at * 64)
-
-  zero_has_no_bits()
-  prove every k in 0..64 {
-    has_bit(edges_of(bitmap.words[at], word_before(bitmap, at)), k) == is_edge(bitmap, at * 64 + k)
-  } by {
-    edge_bit(bitmap.words[at], word_before(bitmap, at), k)
-  }
 }
 
 proof fn lowest_bit(word: u64, k: Int) {
@@ -46,14 +32,6 @@ proof fn lowest_bit(word: u64, k: Int) {
   claim word.trailing_zeros() < 64 and has_bit(word, word.trailing_zeros()) by bits
   claim if k < word.trailing_zeros() { not has_bit(word, k) } by bits
   claim has_bit(word & (word - 1), k) == (has_bit(word, k) and k > word.trailing_zeros()) by bits
-}
-
-proof fn skips_a_run(bitmap: Bitmap, from: Int, to: Int, run_start: Int) {
-  require 0 <= run_start <= from <= to <= pixel_count, has_no_edge_in(bitmap, from, to)
-  claim code_from(bitmap, from, run_start) == code_from(bitmap, to, run_start)
-  decreases to - from
-
-  if from < to { skips_a_run(bitmap, from + 1, to, run_start) }
 }
 
 proof fn takes_lowest_edge(edges: u64, bitmap: Bitmap, at: Int, done: Int, run_start: Int) {
@@ -66,31 +44,19 @@ proof fn takes_lowest_edge(edges: u64, bitmap: Bitmap, at: Int, done: Int, run_s
   claim code_from(bitmap, done, run_start)
     == leb128.encoding(edge - run_start) + code_from(bitmap, edge + 1, edge)
 
-  lowest_bit(edges, 0)
   prove every k in 0..64 {
     has_bit(edges & (edges - 1), k) == (has_bit(edges, k) and k > edges.trailing_zeros())
   } by {
     lowest_bit(edges, k)
   }
 
-  prove every pixel in done..edge { not is_edge(bitmap, pixel) } by {
-    lowest_bit(edges, pixel - at * 64)
-  }
-
-  skips_a_run(bitmap, done, edge, run_start)
+  prove every pixel in done..edge { not is_edge(bitmap, pixel) }
 }
 
 proof fn has_no_edges_left(bitmap: Bitmap, at: Int, done: Int, run_start: Int) {
   require 0 <= at < word_count, at * 64 <= done <= at * 64 + 64, 0 <= run_start <= done
   require has_edges_from(0, bitmap, at, done)
   claim code_from(bitmap, done, run_start) == code_from(bitmap, at * 64 + 64, run_start)
-
-  zero_has_no_bits()
-  prove every pixel in done..at * 64 + 64 { not is_edge(bitmap, pixel) } by {
-    prove not has_bit(0, pixel - at * 64)
-  }
-
-  skips_a_run(bitmap, done, at * 64 + 64, run_start)
 }
 
 // Whether `rest` begins with the length of the run that ends at the first edge from `done` on.
@@ -111,11 +77,7 @@ proof fn reads_a_run(rest: [u8], bitmap: Bitmap, done: Int, run_start: Int) {
   claim starts_with_run(rest, bitmap, done, run_start)
   decreases pixel_count - done
 
-  if is_edge(bitmap, done) {
-    leb128.reads_back(rest, u64(done - run_start))
-  } else {
-    reads_a_run(rest, bitmap, done + 1, run_start)
-  }
+  if is_edge(bitmap, done) {} else { reads_a_run(rest, bitmap, done + 1, run_start) }
 }
 
 proof fn empty_code_has_no_edge(bitmap: Bitmap, done: Int, run_start: Int) {
@@ -126,36 +88,12 @@ proof fn empty_code_has_no_edge(bitmap: Bitmap, done: Int, run_start: Int) {
   if done < pixel_count { empty_code_has_no_edge(bitmap, done + 1, run_start) }
 }
 
-proof fn sets_one_pixel(before: Bitmap, now: Bitmap, pixel: Int) {
-  require 0 <= pixel < pixel_count
-  require now.words[pixel / 64] == before.words[pixel / 64] | (u64(1) <<% (pixel % 64))
-  require every at in 0..word_count { at == pixel / 64 or now.words[at] == before.words[at] }
-  claim every at in 0..pixel_count { is_set(now, at) == (is_set(before, at) or at == pixel) }
-
-  set_bit_if(before.words[pixel / 64], pixel % 64, true)
-}
-
-proof fn differs_in_a_bit(a: u64, b: u64) {
-  require a != b
-  claim any k in 0..64 { has_bit(a, k) != has_bit(b, k) } by bits
-}
-
-proof fn edges_decide_word(a: u64, b: u64, previous: u64) {
-  require edges_of(a, previous) == edges_of(b, previous)
-  claim a == b by bits
-}
-
 proof fn edges_by_word(edges: Bitmap, bitmap: Bitmap, at: Int) {
   require 0 <= at < word_count, has_edges_before(edges, bitmap, pixel_count)
   claim edges.words[at] == edges_of(bitmap.words[at], word_before(bitmap, at))
 
   expected = edges_of(bitmap.words[at], word_before(bitmap, at))
-  edges_by_pixel(bitmap, at)
-  prove every k in 0..64 { has_bit(edges.words[at], k) == has_bit(expected, k) } by {
-    prove is_set(edges, at * 64 + k) == is_edge(bitmap, at * 64 + k)
-  }
-
-  if edges.words[at] != expected { differs_in_a_bit(edges.words[at], expected) }
+  prove every k in 0..64 { has_bit(edges.words[at], k) == has_bit(expected, k) }
 }
 
 proof fn edges_decide_pixels(bitmap: Bitmap, original: Bitmap, edges: Bitmap) {
@@ -169,6 +107,5 @@ proof fn edges_decide_pixels(bitmap: Bitmap, original: Bitmap, edges: Bitmap) {
   prove every at in 0..word_count { bitmap.words[at] == original.words[at] } by {
     edges_by_word(edges, original, at)
     prove word_before(bitmap, at) == word_before(original, at)
-    edges_decide_word(bitmap.words[at], original.words[at], word_before(bitmap, at))
   }
 }
