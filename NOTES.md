@@ -18,3 +18,22 @@
 5. Each changed tile is saved in its smallest form: blank, solid, run-length coded or raw.
 6. A larger page or a larger fill doesn't need more memory.
 7. A damaged file is reported, and never shown to me as my drawing.
+
+## Other rules
+- A page's sides are at most 2,147,483,647 pixels, and it has at most 65,535 layers. Both are fixed
+  when it's made.
+- A shape, a fill's pixel or an export that goes outside the page is refused, and not clipped.
+- A fill looks only at its own layer. If its pixel already has the color, nothing changes.
+- A line has the same pixels whichever end it's drawn from.
+- A grid's rows may differ in length, and a `.` leaves its pixel alone. One row at a time is held
+  in memory, which is the one exception to rule 6.
+- A tile at the page's edge is solid once its part of the page is all ink. Otherwise it's coded as a
+  whole tile, with paper beyond the edge. If its runs take as many bytes as its pixels, it's raw.
+- A slot that a tile leaves is reused for another of about its size. Only undo shrinks the files.
+- A change waits for all other commands on the page, and they wait for it. Exports run side by
+  side, and need no permission to write unless there is a step to reverse.
+- A command that is killed or fails in its last moments may still have happened, and an undo that
+  has begun is finished by the next command. `info` shows the number of steps, so look there before
+  repeating an undo.
+- Undo and recovery need no free space, unless the file system itself copies on write.
+- Damaged history stops an undo before it changes anything, and the drawing can still be used.
