@@ -1,6 +1,5 @@
 // A flood fill over a whole layer. It works on one tile at a time, and leaves each place where it
 // comes up to another tile on the work list. A tile may be entered many times.
-import arrays
 import ./bitmap { Bitmap }
 import ./border { Border, Side }
 import ./canvas { Canvas }
@@ -43,7 +42,9 @@ pub fn fill(edit canvas: Canvas, pen: Pen, start: Point, take work: WorkList) {
 fn fill_tile(edit canvas: Canvas, pen: Pen, spot: Spot, seeds: Bitmap) -> [Border; 4] {
   reached = flood.connected(canvas.pixels(spot, pen.color.opposite()), seeds)
   canvas.paint(spot, reached, pen.color)
-  arrays.map(Side.all, side => Border.of(reached, side))
+  var painted = [Border.full(); 4]
+  for side in Side.all { painted[Int(side)] = Border.of(reached, side) }
+  painted
 }
 
 fn leave_tile(edit work: WorkList, layout: Layout, spot: Spot, painted: [Border; 4]) {
