@@ -25,6 +25,7 @@
 - A shape, a fill's pixel or an export that goes outside the page is refused, and not clipped.
 - A fill looks only at its own layer. If its pixel already has the color, nothing changes.
 - A line has the same pixels whichever end it's drawn from.
+- A grid has to be an ordinary file, since a pipe from an export of the same page could hang.
 - A grid's rows may differ in length, and a `.` leaves its pixel alone. One row at a time is held
   in memory, which is the one exception to rule 6.
 - A tile at the page's edge is solid once its part of the page is all ink. Otherwise it's coded as a

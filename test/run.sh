@@ -26,3 +26,8 @@ expect 'undone, 3 steps left' undo
 expect 'undone, 2 steps left' undo
 expect '######' export $((last - 5)) $last 6 1 $top
 expect '......' export $((last - 5)) $last 6 1
+
+code=0
+echo '#' | "$PROGRAM" page draw grid 0 0 /dev/stdin 2> err || code=$?
+[ "$code" = 3 ] || { echo "a grid from a pipe gave exit code $code, and not 3"; exit 1; }
+expect '.' export 0 0 1 1
