@@ -23,6 +23,10 @@ pub fn History.of(take file: io.File) -> History { History { file } }
 pub fn History.save(self, start: Size, records: [Record]) -> Size {
   claim if succeeds { result >= start }
   claim if succeeds {
+    any io.File.write_at(_, at, written) returned _ { at == start and at + written.size == result }
+  }
+
+  claim if succeeds {
     after io.File.write_at(_, _, _) returned _ { io.File.sync returned _ }
   }
 

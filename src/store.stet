@@ -115,6 +115,8 @@ pub fn Store.write(edit self, blocks: [Block]) {
     }
   }
 
+  claim never uses io.File.write_at except [History.save, Head.save, Store.overwrite]
+
   if blocks.is_empty() { return }
 
   state = @head.state
