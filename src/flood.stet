@@ -45,6 +45,8 @@ pub fn connected(open: Bitmap, seeds: Bitmap) -> Bitmap {
   var reached = Bitmap.empty(), pending = List<WordIndex>()
   for at in 0..word_count {
     invariant is_underway(reached, open, seeds)
+
+    // The open seeds of the earlier words have all been reached.
     invariant every i in 0..at { has_all(reached.words[i], seeds.words[i] & open.words[i]) }
 
     spec before = reached

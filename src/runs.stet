@@ -57,7 +57,6 @@ pub fn encode(bitmap: Bitmap, limit: Size) -> List<u8>? {
 
     var edges = edges_of(word, previous)
     spec var done = at * 64
-    proof edges_by_pixel(bitmap, at)
     while edges != 0 {
       // `edges` has this word's edges that are still to be written.
       invariant has_edges_from(edges, bitmap, at, done)

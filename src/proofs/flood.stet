@@ -93,13 +93,6 @@ proof fn keeps_spreading(before: Bitmap, now: Bitmap, open: Bitmap) {
   }
 }
 
-proof fn less_is_passed(word: u64, more: u64, open: u64, next: u64) {
-  require has_all(more, word)
-  claim if has_all(next, more & open) { has_all(next, word & open) } by bits
-  claim if has_all(next, (more <<% 63) & open) { has_all(next, (word <<% 63) & open) } by bits
-  claim if has_all(next, (more >> 63) & open) { has_all(next, (word >> 63) & open) } by bits
-}
-
 // A closed set that has a word's pixels also has all that the word passes on.
 proof fn passes_less(set: Bitmap, open: Bitmap, at: WordIndex) {
   claim every other: Bitmap {
@@ -108,14 +101,6 @@ proof fn passes_less(set: Bitmap, open: Bitmap, at: WordIndex) {
     }
   } by {
     prove has_spread(other, open, at)
-
-    if at < word_count - 4 {
-      less_is_passed(set.words[at], other.words[at], open.words[at + 4], other.words[at + 4])
-    }
-
-    if at % 4 != 0 {
-      less_is_passed(set.words[at], other.words[at], open.words[at - 1], other.words[at - 1])
-    }
   }
 }
 

@@ -22,11 +22,6 @@ spec fn has_edges_before(edges: Bitmap, bitmap: Bitmap, done: Int) -> Bool {
   every at in 0..pixel_count { is_set(edges, at) == (at < done and is_edge(bitmap, at)) }
 }
 
-proof fn edges_by_pixel(bitmap: Bitmap, at: Int) {
-  require 0 <= at < word_count
-  claim has_edges_from(edges_of(bitmap.words[at], word_before(bitmap, at)), bitmap, at, at * 64)
-}
-
 proof fn lowest_bit(word: u64, k: Int) {
   require word != 0, 0 <= k < 64
   claim word.trailing_zeros() < 64 and has_bit(word, word.trailing_zeros()) by bits
