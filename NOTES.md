@@ -24,7 +24,8 @@
   when it's made.
 - A shape, a fill's pixel or an export that goes outside the page is refused, and not clipped.
 - A fill looks only at its own layer. If its pixel already has the color, nothing changes.
-- A line has the same pixels whichever end it's drawn from.
+- A line has the same pixels whichever end it's drawn from. Where it passes midway between two
+  pixels, it takes the one that is farther from its upper end.
 - A grid has to be an ordinary file, since a pipe from an export of the same page could hang.
 - A grid's rows may differ in length, and a `.` leaves its pixel alone. One row at a time is held
   in memory, which is the one exception to rule 6.

@@ -10,70 +10,115 @@ import ./work_list { WorkList }
 
 with Fs, Disk, FileInfo, FileControl = FakeDisk.new()
 
-// The page has 2 by 2 tiles, of which three are cut short.
-const width = 290
-const height = 270
+// One layer of the model.
+data Grid { width: Int, height: Int, ink: List<Bool> }
 
-data Model { ink: List<Bool> = List.filled(width * height, false) }
+fn Grid.blank(layout: Layout) -> Grid {
+  Layout { width, height, .. } = layout
+  Grid { width, height, ink: List.filled(width * height, false) }
+}
 
-fn Model.set(edit self, x: Int, y: Int, color: Color) { @ink[y * width + x] = color == :ink }
+// Returns how many pixels changed, as the other ways to paint do.
+fn Grid.set(edit self, x: Int, y: Int, color: Color) -> Int {
+  Int(replace(edit @ink[y * @width + x], color == :ink) != (color == :ink))
+}
 
-fn Model.fill(edit self, start: Point, color: Color) {
-  var pending: List<(Int, Int)> = [(start.x, start.y)]
+fn Grid.fill(edit self, start: Point, color: Color) -> Int {
+  var pending: List<(Int, Int)> = [(start.x, start.y)], changed = 0
   while pending.pop() is some((x, y)) {
-    if 0 <= x < width and 0 <= y < height and @ink[y * width + x] != (color == :ink) {
-      @set(x, y, color)
+    if 0 <= x < @width and 0 <= y < @height and @ink[y * @width + x] != (color == :ink) {
+      changed += @set(x, y, color)
       pending.extend([(x - 1, y), (x + 1, y), (x, y - 1), (x, y + 1)])
     }
   }
+
+  changed
 }
 
-fn Model.text(self) -> List<u8> {
+// Walks down from the upper end, and moves over whenever it has fallen half a pixel behind.
+fn Grid.line(edit self, one_end: Point, other_end: Point, color: Color) -> Int {
+  (from, to) = if one_end.y < other_end.y { (one_end, other_end) } else { (other_end, one_end) }
+  (across, down) = ((to.x - from.x).abs(), to.y - from.y)
+  steps = max(across, down)
+  var x: Int = from.x, y: Int = from.y, x_lag = 0, y_lag = 0, changed = @set(x, y, color)
+  for _ in 0..steps {
+    x_lag += across
+    y_lag += down
+    if 2 * x_lag >= steps { (x, x_lag) = (x + (to.x - from.x).sign(), x_lag - steps) }
+    if 2 * y_lag >= steps { (y, y_lag) = (y + 1, y_lag - steps) }
+    changed += @set(x, y, color)
+  }
+
+  changed
+}
+
+fn Grid.text(self) -> List<u8> {
   var text = List<u8>()
-  for at, is_ink in @ink {
-    text.push(if is_ink { '#' } else { '.' })
-    if at % width == width - 1 { text.push('\n') }
+  for row in @ink.chunks(@width) {
+    for is_ink in row {
+      text.push(if is_ink { '#' } else { '.' })
+    }
+
+    text.push('\n')
   }
 
   text
 }
 
-// Counts the tiles that are all ink, or all paper.
-fn Model.plain_tiles(self, is_ink: Bool) -> Int {
-  var has_other = [false; 4]
-  for at, pixel in @ink {
-    if pixel != is_ink { has_other[at / width / 256 * 2 + at % width / 256] = true }
+// Counts the tile whose top left pixel is here, in its smallest form.
+fn Grid.count_tile(self, left: Int, top: Int, edit census: Census) {
+  (width, height) = (min(@width - left, 256), min(@height - top, 256))
+  var inked = 0, run_bytes = 0, run_length = 0, was_ink = false
+  for y in 0..256 {
+    for x in 0..256 {
+      is_ink = x < width and y < height and @ink[(top + y) * @width + left + x]
+      if is_ink != was_ink {
+        run_bytes += if run_length < 128 { 1 } else if run_length < 128 * 128 { 2 } else { 3 }
+        (run_length, was_ink) = (0, is_ink)
+      }
+
+      run_length += 1
+      inked += Int(is_ink)
+    }
   }
 
-  has_other.count(has => not has)
+  if inked == 0 {
+    census.blank += 1
+  } else if inked == width * height {
+    census.solid += 1
+  } else {
+    if run_bytes < 8192 { census.runs += 1 } else { census.raw += 1 }
+    census.bytes += min(run_bytes, 8192)
+  }
 }
 
-fn expect_page_is(model: Model) {
-  var page = open_to_read("page", 1 << 20), text = List<u8>()
-  export.write(
-    edit page,
-    1,
-    Rectangle { x: 0, y: 0, width, height },
-    :text,
-    row => text.extend(row),
-  )
-  expect text == model.text()
-  expect page.census().blank == model.plain_tiles(false)
-  expect page.census().solid == model.plain_tiles(true)
+fn expect_page_is(model: [Grid]) {
+  var page = open_to_read("page", 1 << 20), census = Census {}
+  for at, grid in model {
+    var text = List<u8>()
+    whole = Rectangle { x: 0, y: 0, width: grid.width, height: grid.height }
+    export.write(edit page, at + 1, whole, :text, row => text.extend(row))
+    expect text == grid.text()
+    for top in 0..grid.height by 256 {
+      for left in 0..grid.width by 256 { grid.count_tile(left, top, edit census) }
+    }
+  }
+
+  expect page.census() == census
 }
 
-// Most places are at the edge of a tile or of the page.
+// Most places are at the edge of the page, or at or near a border between tiles.
 fn random_coordinate(edit rng: random.Rng, length: Int) -> Int {
-  [0, 255, 256, length - 1, 240 + rng.below(length - 240), rng.below(length)][rng.below(6)]
+  border = 256 * (1 + rng.below((length - 1) / 256))
+  near = min(border - 16 + rng.below(50), length - 1)
+  [0, border - 1, border, length - 1, near, rng.below(length)][rng.below(6)]
 }
 
-fn random_point(edit rng: random.Rng) -> Point {
-  Point { x: random_coordinate(edit rng, width), y: random_coordinate(edit rng, height) }
+fn Grid.random_point(self, edit rng: random.Rng) -> Point {
+  Point { x: random_coordinate(edit rng, @width), y: random_coordinate(edit rng, @height) }
 }
 
-fn random_rectangle(edit rng: random.Rng) -> Rectangle {
-  a = random_point(edit rng)
-  b = random_point(edit rng)
+fn rectangle_between(a: Point, b: Point) -> Rectangle {
   Rectangle {
     x: min(a.x, b.x),
     y: min(a.y, b.y),
@@ -83,45 +128,42 @@ fn random_rectangle(edit rng: random.Rng) -> Rectangle {
 }
 
 // Speckles cover 40% of a rectangle, which leaves winding areas between them.
-type Paint = rectangle | speckles | fill
+type Paint = rectangle | speckles | line | fill
 
-// Makes the same change to the model and the page, and returns the page's count of changed pixels.
-fn paint_both(
-  edit model: Model,
-  edit rng: random.Rng,
-  paint: Paint,
-  color: Color,
-  memory: Size,
-) -> Int {
-  pen = Pen { layer: 1, color }
-  area = random_rectangle(edit rng)
-  if paint is :fill {
-    start = random_point(edit rng)
-    model.fill(start, color)
-    return change(
-      "page",
-      memory,
-      (edit page) => fill(edit page, pen, start, WorkList.new("page", memory)),
-    )
-  }
+// Makes the same change to a layer of the model and to the page. Returns whether any pixel changed.
+fn paint_both(edit grid: Grid, edit rng: random.Rng, paint: Paint, pen: Pen, memory: Size) -> Bool {
+  start = grid.random_point(edit rng)
+  end = grid.random_point(edit rng)
+  area = rectangle_between(start, end)
+  var expected = 0
+  match paint {
+    :fill => expected = grid.fill(start, pen.color)
+    :line => expected = grid.line(start, end, pen.color)
+    :rectangle | :speckles => {
+      var text = ""
+      for y in area.y..area.y + area.height {
+        for x in area.x..area.x + area.width {
+          is_painted = paint is :rectangle or rng.below(100) < 40
+          if is_painted { expected += grid.set(x, y, pen.color) }
+          text.push(if is_painted { '#' } else { '.' })
+        }
 
-  var grid = ""
-  for y in area.y..area.y + area.height {
-    for x in area.x..area.x + area.width {
-      is_painted = paint is :rectangle or rng.below(100) < 40
-      if is_painted { model.set(x, y, color) }
-      grid.push(if is_painted { '#' } else { '.' })
+        text.push('\n')
+      }
+
+      io.save("grid", text)
     }
-
-    grid.push('\n')
   }
 
-  io.save("grid", grid)
-  change("page", memory, (edit page) => if paint is :rectangle {
-    draw.rectangle(edit page, pen, area)
-  } else {
-    draw.grid(edit page, pen, Point { x: area.x, y: area.y }, io.open("grid"))
+  changed = change("page", memory, (edit page) => match paint {
+    :fill => fill(edit page, pen, start, WorkList.new("page", memory))
+    :line => draw.line(edit page, pen, start, end)
+    :rectangle => draw.rectangle(edit page, pen, area)
+    :speckles => draw.grid(edit page, pen, Point { x: area.x, y: area.y }, io.open("grid"))
   })
+
+  expect changed == expected
+  changed > 0
 }
 
 fn undo() -> Bool {
@@ -129,25 +171,23 @@ fn undo() -> Bool {
   opened.undo()
 }
 
-test "drawing, filling and undoing agree with a plain grid of pixels" (
-  seed: u64,
-  is_memory_short: Bool,
-) {
-  set_time_limit(120s)
-  store.create("page", Layout { width, height, layers: 1 })
+// Takes random steps on any layer, and then undoes them all. It compares every layer after each.
+fn compare_with_model(layout: Layout, step_count: Int, seed: u64, is_memory_short: Bool) {
+  store.create("page", layout)
   memory = if is_memory_short { 30_000 } else { 1 << 20 }  // That's two tiles and one block.
-  var rng = random.new(seed), model = Model {}, earlier = List<Model>()
-  for _ in 0..8 {
+  var rng = random.new(seed), earlier = List<List<Grid>>()
+  var model = List.filled(layout.layers, Grid.blank(layout))
+  for _ in 0..step_count {
     if rng.below(5) == 0 {
       expect undo() == not earlier.is_empty()
       if earlier.pop() is some(before) { model = before }
     } else {
       before = copy model
-      paint = Paint.all[rng.below(3)]
-      changed = paint_both(edit model, edit rng, paint, Color.all[rng.below(2)], memory)
-      expect changed
-        == List.filled_by(width * height, at => at).count(at => model.ink[at] != before.ink[at])
-      if changed > 0 { earlier.push(before) }
+      pen = Pen { layer: 1 + rng.below(layout.layers), color: Color.all[rng.below(2)] }
+      paint = Paint.all[rng.below(Paint.all.size)]
+      if paint_both(edit model[pen.layer - 1], edit rng, paint, pen, memory) {
+        earlier.push(before)
+      }
     }
 
     expect_page_is(model)
@@ -159,4 +199,15 @@ test "drawing, filling and undoing agree with a plain grid of pixels" (
   }
 
   expect not undo()
+}
+
+test "a page of 2 by 2 tiles agrees with a plain grid" (seed: u64, is_memory_short: Bool) {
+  set_time_limit(120s)
+  compare_with_model(Layout { width: 290, height: 270, layers: 1 }, 10, seed, is_memory_short)
+}
+
+// The middle tile has four neighbors.
+test "two layers of 3 by 3 tiles agree with plain grids" (seed: u64, is_memory_short: Bool) {
+  set_time_limit(120s)
+  compare_with_model(Layout { width: 530, height: 520, layers: 2 }, 12, seed, is_memory_short)
 }
