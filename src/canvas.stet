@@ -5,7 +5,7 @@ import ./checksum { Damaged }
 import ./directory { Census }
 import ./geometry { Color, Layer, Layout, Point, Spot }
 import ./space { Space }
-import ./store { Store }
+import ./store { Store, contents_size }
 import ./tile { Tile }
 
 pub type Canvas {
@@ -15,6 +15,7 @@ pub type Canvas {
   max_tiles: Int,
   changed_pixels: Int = 0,
 }
+  claim @max_tiles >= 1 and @cache.size <= @max_tiles
 
 data CachedTile { tile: Tile, is_changed: Bool = false }
 
@@ -43,6 +44,9 @@ fn run_step<E>(folder: Path, memory: Size, paint: fn(edit Canvas) fails E) -> In
 
 // The blocks get a smaller share, since saving them takes up to twice their size again.
 fn Canvas.new(take store: Store, memory: Size) -> Canvas {
+  claim result.max_tiles == 1 or result.max_tiles * tile.raw_size <= memory * 5 / 8
+  claim result.space.max_blocks == 1 or result.space.max_blocks * contents_size <= memory / 8
+
   Canvas {
     layout: store.layout(),
     space: Space.new(store, memory / 8),

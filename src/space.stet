@@ -3,11 +3,18 @@ import io
 import ./checksum { Damaged }
 import ./store { Block, Store, contents_size }
 
-pub type Space { pub store: Store, cache: Map<Size, CachedBlock> = Map(), max_blocks: Int }
+pub type Space {
+  pub store: Store,
+  cache: Map<Size, CachedBlock> = Map(),
+  pub readonly max_blocks: Int,
+}
+  claim @max_blocks >= 1 and @cache.size <= @max_blocks
 
 data CachedBlock { block: Block, is_changed: Bool = false }
 
 pub fn Space.new(take store: Store, memory: Size) -> Space {
+  claim result.max_blocks == 1 or result.max_blocks * contents_size <= memory
+
   Space { store, max_blocks: max(memory / contents_size, 1) }
 }
 

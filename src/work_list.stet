@@ -21,10 +21,16 @@ pub type WorkList { this_wave: Pile, next_wave: Pile }
 // A stack of crossings. When its buffer is full, that's pushed on a stack of chunks in the file.
 // Each chunk is followed by its length.
 type Pile { file: io.File, file_size: Size = 0, buffer: List<Crossing> = [], buffer_size: Int }
+  claim @buffer.size < @buffer_size
 
 // `memory` is the number of bytes that the whole program may keep, of which this takes a small
 // part.
 pub fn WorkList.new(folder: Path, memory: Size) -> WorkList {
+  claim if succeeds {
+    size = max(result.this_wave.buffer_size, result.next_wave.buffer_size)
+    size == 1 or size * memory_per_crossing <= memory
+  }
+
   buffer_size = max(memory / memory_per_crossing, 1)
   WorkList {
     this_wave: Pile { file: nameless_file(folder), buffer_size },
@@ -54,10 +60,10 @@ fn Pile.push(edit self, crossing: Crossing) {
   if @buffer.size < @buffer_size { return }
 
   var chunk = checksum.seal(bytes.encode(@buffer), @file_size)
+  @buffer.clear()
   chunk.put_le64(u64(chunk.size))
   @file.write_at(@file_size, chunk)
   @file_size += chunk.size
-  @buffer.clear()
 }
 
 fn Pile.pop(edit self) -> Crossing? {
@@ -75,5 +81,6 @@ fn Pile.last_chunk(self) -> (List<Crossing>, Size)? {
   length = try Size.of((try @file.read_exact(end, 8)).load_le64(0))
   start = try Size.of(end - length)
   sealed = try @file.read_exact(start, length)
-  (try bytes.try_decode<List<Crossing>>(try checksum.unseal(sealed, start)), start)
+  crossings = try bytes.try_decode<List<Crossing>>(try checksum.unseal(sealed, start))
+  if crossings.size == @buffer_size { (crossings, start) } else { none }
 }
