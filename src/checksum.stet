@@ -16,7 +16,12 @@ fn checksum(contents: [u8], place: Size) -> u32 {
   crc.crc32c(crc.crc32c(0, u64(place).le_bytes()), contents)
 }
 
+pub spec fn sealed_form(contents: [u8], place: Size) -> [u8] {
+  contents + checksum(contents, place).le_bytes()
+}
+
 pub fn seal(contents: [u8], place: Size) -> List<u8> {
+  claim result == sealed_form(contents, place)
   claim result.size == contents.size + size
 
   concat([contents, checksum(contents, place).le_bytes()])
@@ -25,6 +30,10 @@ pub fn seal(contents: [u8], place: Size) -> List<u8> {
 // Returns the contents, or none unless they were sealed for this place and haven't changed since.
 pub fn unseal(sealed: [u8], place: Size) -> [u8]? {
   claim if result is some(contents) { contents.size == sealed.size - size }
+  claim if result is some(contents) { sealed == sealed_form(contents, place) }
+  claim every contents: List<u8> {
+    if sealed == sealed_form(contents, place) { result == contents }
+  }
 
   contents = try sealed.slice(0, sealed.size - size)
   if sealed.load_le32(contents.size) == checksum(contents, place) { contents } else { none }

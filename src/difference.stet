@@ -25,10 +25,16 @@ spec fn are_from(pieces: [Piece], block: [u8]) -> Bool {
   }
 }
 
+// Whether it holds only bytes of `before`, and among them each one that `after` changes.
+pub spec fn Difference.reverses(self, before: [u8], after: [u8]) -> Bool {
+  are_from(@pieces, before)
+    and after.size == block_size
+    and every at in 0..block_size { before[at] == after[at] or covers(@pieces, at) }
+}
+
 pub fn between(before: [u8], after: [u8]) -> Difference {
   require before.size == block_size, after.size == block_size
-  claim are_from(result.pieces, before)
-  claim every at in 0..block_size { before[at] == after[at] or covers(result.pieces, at) }
+  claim result.reverses(before, after)
 
   var pieces = List<Piece>()
   for number in 0..piece_count {

@@ -88,6 +88,15 @@ pub fn Store.damage(self) -> Damaged { Damaged { file: @tiles.name } }
 
 // A block that hasn't been added yet is all zeros.
 pub fn Store.read(self, number: Size) -> Block {
+  claim if succeeds { result.number == number }
+
+  // It never returns bytes that fail their checksum.
+  claim if succeeds and number < @block_count {
+    any Store.read_sealed(_, asked) returned held {
+      asked == number and held == checksum.sealed_form(result.contents, number)
+    }
+  }
+
   if number >= @block_count {
     return Block { number, contents: List.filled(contents_size, u8(0)) }
   }
@@ -98,6 +107,11 @@ pub fn Store.read(self, number: Size) -> Block {
 
 fn Store.read_sealed(self, number: Size) -> List<u8> {
   claim if succeeds { result.size == block_size }
+  claim if succeeds {
+    any io.File.read_exact(file, at, _) returned read {
+      file.name == @tiles.name and at == number * block_size and read == result
+    }
+  }
 
   @tiles.read_exact(number * block_size, block_size) else fail @damage()
 }
@@ -105,14 +119,30 @@ fn Store.read_sealed(self, number: Size) -> List<u8> {
 // Writes the blocks as part of the current step, which begins here if there is none. Each is listed
 // once, and new blocks come in order, with no gaps.
 pub fn Store.write(edit self, blocks: [Block]) {
-  // Nothing is overwritten until the history has a difference for it, and the head points past
-  // that.
+  // Nothing is overwritten until the history has the difference that reverses just that write, and
+  // the head points past it.
   claim before Store.overwrite(_, block) {
     any History.save(_, _, records) returned end {
-      (block.number >= old @head.state.finished.block_count
-          or has_difference(records, block.number))
+      (block.number >= old @head.state.finished.block_count or has_reversal(records, block))
         and any Head.save(_, saved) returned _ { saved.history_end == end }
     }
+  }
+
+  claim before Store.read_sealed(_, _) { Store.overwrite never called }
+
+  // The records go at the history's end, and just the first of a step says where that step began.
+  claim before History.save(_, start, records) {
+    state = old @head.state
+    start == state.history_end
+      and (state.has_unfinished_step() or records.first() == Record.began(state.finished))
+      and every at, record in records {
+        record is :overwrote(_, _) or (at == 0 and not state.has_unfinished_step())
+      }
+  }
+
+  claim before Head.save(_, saved) { saved.finished == old @head.state.finished }
+  claim if succeeds {
+    every block in blocks { Store.overwrite(_, block) returned _ }
   }
 
   claim never uses io.File.write_at except [History.save, Head.save, Store.overwrite]
@@ -124,7 +154,7 @@ pub fn Store.write(edit self, blocks: [Block]) {
   if not state.has_unfinished_step() { records.push(:began(state.finished)) }
   for done, block in blocks {
     invariant every earlier in blocks[..done] {
-      earlier.number >= state.finished.block_count or has_difference(records, earlier.number)
+      earlier.number >= state.finished.block_count or has_reversal(records, earlier)
     }
 
     // A block that this step added needs no difference, since going back cuts it off.
@@ -137,11 +167,27 @@ pub fn Store.write(edit self, blocks: [Block]) {
   for block in blocks { @overwrite(block) }
 }
 
-spec fn has_difference(records: [Record], number: Int) -> Bool {
-  any record in records { record is :overwrote(block, _) and block == number }
+// Whether a record turns the block, as it's about to be written, back into what the file held.
+spec fn has_reversal(records: [Record], block: Block) -> Bool {
+  any Store.read_sealed(_, number) returned held {
+    number == block.number and any record in records {
+      record is :overwrote(overwritten, changes)
+        and overwritten == number
+        and changes.reverses(held, checksum.sealed_form(block.contents, number))
+    }
+  }
 }
 
 fn Store.overwrite(edit self, block: Block) {
+  claim before io.File.write_at(file, at, written) {
+    file.name == old @tiles.name
+      and at == block.number * block_size
+      and written == checksum.sealed_form(block.contents, block.number)
+  }
+
+  claim if succeeds { io.File.write_at returned _ }
+  claim if succeeds { @block_count == max(old @block_count, block.number + 1) }
+
   if block.number > @block_count { panic("new blocks leave no gap") }
   @tiles.write_at(block.number * block_size, block.sealed())
   @block_count = max(@block_count, block.number + 1)
@@ -153,6 +199,14 @@ fn Block.sealed(self) -> List<u8> { checksum.seal(@contents, @number) }
 pub fn Store.finish_step(edit self) {
   claim before Head.save(_, _) {
     any io.File.sync(file) returned _ { file.name == old @tiles.name }
+  }
+
+  // No later recovery will reverse the step, or cut off a block that it added.
+  claim if succeeds and (old @head.state).has_unfinished_step() {
+    @head.state.finished.steps == old @head.state.finished.steps + 1
+      and @head.state.finished.block_count == old @block_count
+      and @head.state.finished.history_size == old @head.state.history_end
+      and not @head.state.has_unfinished_step()
   }
 
   state = @head.state
