@@ -58,9 +58,16 @@ spec fn restored(pieces: [Piece], at: Int, byte: u8) -> u8 {
   }
 }
 
+// Whether putting its pieces back in `block` gives `outcome`.
+pub spec fn Difference.turns(self, block: [u8], outcome: [u8]) -> Bool {
+  block.size == block_size
+    and outcome.size == block_size
+    and every at in 0..block_size { outcome[at] == restored(@pieces, at, block[at]) }
+}
+
 pub fn Difference.restore(self, edit block: [u8]) {
   require block.size == block_size
-  claim every at in 0..block_size { block[at] == restored(@pieces, at, (old block)[at]) }
+  claim @turns(old block, block)
 
   for piece in @pieces {
     start = piece.number * piece_size
@@ -76,4 +83,54 @@ pub fn reverses_a_torn_write(before: [u8], after: [u8], take torn: List<u8>) -> 
 
   between(before, after).restore(edit torn)
   torn == before
+}
+
+// A step may overwrite a block many times, and a crash, even during recovery, may leave each byte
+// from any of those versions. The differences, applied newest first, still bring back the first.
+// `states[n]` is the block once all but the oldest n of them have been applied.
+pub proof fn reverses_a_step(versions: [List<u8>], differences: [Difference], states: [List<u8>]) {
+  require versions.size == differences.size + 1, states.size == versions.size
+  require every block in versions + states { block.size == block_size }
+  require every n, each in differences {
+    each.reverses(versions[n], versions[n + 1]) and each.turns(states[n + 1], states[n])
+  }
+
+  require every at in 0..block_size {
+    any version in versions { version[at] == states[differences.size][at] }
+  }
+
+  claim states[0] == versions[0]
+
+  prove every at in 0..block_size { states[0][at] == versions[0][at] } by {
+    reverses_a_byte(versions, differences, states, at, differences.size)
+  }
+}
+
+proof fn reverses_a_byte(
+  versions: [List<u8>],
+  differences: [Difference],
+  states: [List<u8>],
+  at: Int,
+  left: Int,
+) {
+  require versions.size == differences.size + 1, states.size == versions.size
+  require every block in versions + states { block.size == block_size }
+  require every n, each in differences {
+    each.reverses(versions[n], versions[n + 1]) and each.turns(states[n + 1], states[n])
+  }
+
+  require 0 <= at < block_size, 0 <= left <= differences.size
+  require any n in 0..=left { versions[n][at] == states[left][at] }
+  claim states[0][at] == versions[0][at]
+  decreases left
+
+  if left > 0 {
+    restores_a_byte(differences[left - 1].pieces, versions[left - 1], at, states[left][at])
+    reverses_a_byte(versions, differences, states, at, left - 1)
+  }
+}
+
+proof fn restores_a_byte(pieces: [Piece], before: [u8], at: Int, byte: u8) {
+  require are_from(pieces, before), 0 <= at < block_size
+  claim restored(pieces, at, byte) == if covers(pieces, at) { before[at] } else { byte }
 }

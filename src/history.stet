@@ -43,6 +43,35 @@ pub fn History.save(self, start: Size, records: [Record]) -> Size {
   start + out.size
 }
 
+pub fn History.cut(self, size: Size) {
+  claim before io.File.resize(_, kept) { kept == size }
+
+  @file.resize(size)
+}
+
+// Whether `end` is where the record that was last read starts, or is `first` if none has been read.
+pub spec fn is_next(end: Int, first: Int) -> Bool {
+  (not History.record_before called and end == first)
+    or (last History.record_before returned some((_, start)) and start == end)
+}
+
+// Returns the mark at which the step that ends here began.
+pub fn History.step_start(self, step_end: Size) -> Mark {
+  // It's in the newest record that has one, so an undo goes back by just one step.
+  claim if succeeds {
+    last History.record_before returned some((:began(mark), _)) and mark == result
+  }
+
+  claim before History.record_before(_, end) {
+    is_next(end, step_end) and not History.record_before returned some((:began(_), _))
+  }
+
+  var end = step_end
+  loop {
+    if @read_back(edit end) is :began(mark) { return mark }
+  }
+}
+
 // Returns the record that ends at `end`, and moves `end` back to its start.
 pub fn History.read_back(self, edit end: Size) -> Record {
   (record, start) = @record_before(end) else fail Damaged { file: @file.name }

@@ -5,7 +5,7 @@
 // and finds an unfinished step reverses it, and undo just declares the last step unfinished.
 import io
 import ./checksum { Damaged }
-import ./difference { block_size }
+import ./difference { Difference, block_size }
 import ./geometry { Layout }
 import ./head { Head, Mark, State }
 import ./history { History, Record }
@@ -42,17 +42,38 @@ pub fn create(folder: Path, layout: Layout) {
   }
 }
 
+// Whether the head and the open store agree that no step is under way.
+spec fn Store.is_between_steps(self) -> Bool {
+  @head.state.history_end == @head.state.finished.history_size
+    and @block_count == @head.state.finished.block_count
+}
+
 // Waits for all other runs to close the store, and reverses any step that one left unfinished.
 pub fn Store.open_to_edit(folder: Path) -> Store {
+  claim if succeeds { result.is_between_steps() }
+
+  // Recovery takes back no step that had finished, and has no other way to change the head.
+  claim before Store.go_back_to(_, mark) {
+    any Head.read(_) returned found { mark == found.state.finished }
+  }
+
+  claim never uses Head.save except [Store.go_back_to]
+  claim before Head.save(_, _) { Head.confirm returned _ }
+
   var store = Store.open(folder, is_read_only: false)
   store.head.confirm()
   finished = store.head.state.finished
-  if store.history.file.size() > finished.history_size { store.go_back_to(finished) }
+  if store.head.state.has_unfinished_step() or store.history.file.size() > finished.history_size {
+    store.go_back_to(finished)
+  }
+
   store
 }
 
 // Shares the store with other readers, and writes nothing, unless a step has to be reversed.
 pub fn Store.open_to_read(folder: Path) -> Store {
+  claim if succeeds { result.is_between_steps() }
+
   store = Store.open(folder, is_read_only: true)
   if not store.head.state.has_unfinished_step() { return store }
 
@@ -225,33 +246,110 @@ pub fn Store.finish_step(edit self) {
 // Reverses the last finished step, just as recovery would. Returns false if there is none.
 pub fn Store.undo(edit self) -> Bool {
   require not @head.state.has_unfinished_step()
+  claim if succeeds { result == (old @head.state.finished.steps > 0) }
+  claim if succeeds { result == (Store.go_back_to returned _) }
+  claim before Store.go_back_to(_, mark) {
+    last History.step_start(_, end) returned start
+      and end == old @head.state.finished.history_size
+      and start == mark
+  }
 
   if @steps() == 0 { return false }
 
   // This reads all of the step's records, so a damaged one stops the undo before it has begun.
-  var end = @head.state.finished.history_size
-  loop {
-    :began(before) = @history.read_back(edit end) else continue
-    @go_back_to(before)
-    return true
-  }
+  @go_back_to(@history.step_start(@head.state.finished.history_size))
+  true
 }
 
 // Reverses everything after the mark. From the first write on, the head calls all of that an
 // unfinished step, so if this is cut short, the next run starts it again.
 fn Store.go_back_to(edit self, mark: Mark) {
+  spec end = old @head.state.history_end
+
+  // The tiles aren't touched until the head calls the step unfinished.
+  claim before Store.restore_tiles(_, from, to) {
+    from == end and to == mark and last Head.save(_, saved) returned _ and saved.history_end == end
+  }
+
+  // The head doesn't let go of the differences until the tiles are restored and on disk.
+  claim before Head.save(_, saved) {
+    saved.finished == mark and (saved.history_end == end or Store.restore_tiles returned _)
+  }
+
+  // The differences aren't cut off until the head has let go of them.
+  claim before History.cut(_, size) {
+    last Head.save(_, saved) returned _ and saved.history_end == size and size == mark.history_size
+  }
+
+  claim never uses files except [Head.save, Store.restore_tiles, History.cut]
+  claim if succeeds { Store.restore_tiles returned _ }
+  claim if succeeds { @head.state.finished == mark and @is_between_steps() }
+
   @head.save(State { ..@head.state, finished: mark })
-  var end = @head.state.history_end
+  @restore_tiles(@head.state.history_end, mark)
+  @block_count = mark.block_count
+  @head.save(State { ..@head.state, history_end: mark.history_size })
+  @history.cut(mark.history_size)
+}
+
+// Applies the differences from `history_end` back to the mark, and makes the result durable.
+fn Store.restore_tiles(self, history_end: Size, mark: Mark) {
+  // The records are read from the newest to the oldest, with none skipped and none before the mark.
+  claim before History.record_before(_, end) {
+    history.is_next(end, history_end) and end > mark.history_size
+  }
+
+  claim if succeeds {
+    history_end <= mark.history_size
+      or (last History.record_before returned some((_, start)) and start <= mark.history_size)
+  }
+
+  // Each difference is applied to its own block, before the next is read.
+  claim before Store.restore_block(_, number, changes) {
+    last History.record_before returned some((:overwrote(block, saved), _))
+      and block == number
+      and saved == changes
+  }
+
+  claim if succeeds {
+    after History.record_before(_, _) returned some((:overwrote(number, changes), _)) {
+      Store.restore_block(_, number, changes) returned _
+    }
+  }
+
+  // Then the blocks that were added are cut off, and the sync comes last.
+  claim before Store.restore_block(_, _, _) { io.File.resize never called }
+  claim before io.File.resize(file, size) {
+    file.name == @tiles.name and size == mark.block_count * block_size and io.File.sync never called
+  }
+
+  claim before io.File.sync(file) { file.name == @tiles.name and io.File.resize returned _ }
+  claim if succeeds { io.File.sync returned _ }
+  claim never uses io.File.write_at except [Store.restore_block]
+
+  var end = history_end
   while end > mark.history_size {
     :overwrote(number, changes) = @history.read_back(edit end) else continue
-    var sealed = @read_sealed(number)
-    changes.restore(edit sealed)
-    @tiles.write_at(number * block_size, sealed)
+    @restore_block(number, changes)
   }
 
   @tiles.resize(mark.block_count * block_size)
   @tiles.sync()
-  @block_count = mark.block_count
-  @head.save(State { ..@head.state, history_end: mark.history_size })
-  @history.file.resize(mark.history_size)
+}
+
+// The block may be torn, so its checksum isn't tested here.
+fn Store.restore_block(self, number: Size, changes: Difference) {
+  claim before io.File.write_at(file, at, written) {
+    file.name == @tiles.name
+      and at == number * block_size
+      and any Store.read_sealed(_, asked) returned held {
+        asked == number and changes.turns(held, written)
+      }
+  }
+
+  claim if succeeds { io.File.write_at returned _ }
+
+  var sealed = @read_sealed(number)
+  changes.restore(edit sealed)
+  @tiles.write_at(number * block_size, sealed)
 }
