@@ -20,8 +20,12 @@ pub spec fn sealed_form(contents: [u8], place: Size) -> [u8] {
   contents + checksum(contents, place).le_bytes()
 }
 
+pub spec fn is_sealed(sealed: [u8], place: Size) -> Bool {
+  sealed.size >= size and sealed == sealed_form(sealed[..sealed.size - size], place)
+}
+
 pub fn seal(contents: [u8], place: Size) -> List<u8> {
-  claim result == sealed_form(contents, place)
+  claim result == sealed_form(contents, place) and is_sealed(result, place)
   claim result.size == contents.size + size
 
   concat([contents, checksum(contents, place).le_bytes()])
@@ -31,9 +35,7 @@ pub fn seal(contents: [u8], place: Size) -> List<u8> {
 pub fn unseal(sealed: [u8], place: Size) -> [u8]? {
   claim if result is some(contents) { contents.size == sealed.size - size }
   claim if result is some(contents) { sealed == sealed_form(contents, place) }
-  claim every contents: List<u8> {
-    if sealed == sealed_form(contents, place) { result == contents }
-  }
+  claim if is_sealed(sealed, place) { result == sealed[..sealed.size - size] }
 
   contents = try sealed.slice(0, sealed.size - size)
   if sealed.load_le32(contents.size) == checksum(contents, place) { contents } else { none }

@@ -55,6 +55,15 @@ pub fn Head.save(edit self, state: State) {
     after io.File.write_at(_, _, _) returned _ { io.File.sync returned _ }
   }
 
+  // The copy that was read isn't touched until the other is on disk, and both get the new state.
+  claim before Head.write_copy(_, written, number) {
+    written == state and (number != old @source or Head.write_copy(_, _, 1 - number) returned _)
+  }
+
+  claim if succeeds {
+    Head.write_copy(_, _, 0) returned _ and Head.write_copy(_, _, 1) returned _
+  }
+
   @write_copy(state, 1 - @source)
   @write_copy(state, @source)
   @state = state
@@ -63,17 +72,40 @@ pub fn Head.save(edit self, state: State) {
 pub fn Head.unlock(self) { @file.unlock() }
 
 fn Head.write_copy(self, state: State, number: CopyNumber) {
+  claim before io.File.write_at(_, at, block) {
+    at == number * block_size and spells(block, state, number)
+  }
+
+  claim if succeeds {
+    after io.File.write_at(_, _, _) returned _ { io.File.sync returned _ }
+  }
+
   @file.write_at(number * block_size, encode(state, number))
   @file.sync()
 }
 
+// Whether the block is this copy of this state.
+spec fn spells(block: [u8], state: State, number: CopyNumber) -> Bool {
+  checksum.is_sealed(block, number)
+    and any end in 0..=block.size - checksum.size { bytes.spells(block[..end], state) }
+}
+
 fn encode(state: State, number: CopyNumber) -> List<u8> {
+  claim spells(result, state, number)
+
   var contents = bytes.encode(state)
+  spec end = contents.size
   contents.grow_to(block_size - checksum.size, 0)
-  checksum.seal(contents, number)
+  block = checksum.seal(contents, number)
+  prove bytes.spells(block[..end], state)
+  block
 }
 
 fn decode(block: [u8], number: CopyNumber) -> State? {
+  claim every state: State {
+    if spells(block, state, number) { result == state }
+  }
+
   var at = 0
   bytes.try_decode_at<State>(try checksum.unseal(block, number), edit at)
 }

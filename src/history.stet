@@ -31,12 +31,7 @@ pub fn History.save(self, start: Size, records: [Record]) -> Size {
   }
 
   var out = List<u8>()
-  for record in records {
-    var contents = bytes.encode(record)
-    if contents.size > max_record_size { panic("a record holds at most one block") }
-    contents.put_le32(u32(contents.size))
-    out.append(checksum.seal(contents, start + out.size))
-  }
+  for record in records { out.append(encode(record, start + out.size)) }
 
   @file.write_at(start, out)
   @file.sync()
@@ -85,7 +80,34 @@ fn History.record_before(self, end: Size) -> (Record, Size)? {
   if length > max_record_size { return none }
 
   start = try Size.of(end - trailer_size - length)
-  sealed = try @file.read_exact(start, length + trailer_size)
+  (try decode(try @file.read_exact(start, length + trailer_size), start), start)
+}
+
+// Whether these bytes are the record, as it's saved at `start`.
+spec fn spells(sealed: [u8], record: Record, start: Size) -> Bool {
+  length = sealed.size - trailer_size
+  0 <= length <= max_record_size
+    and checksum.is_sealed(sealed, start)
+    and bytes.spells(sealed[..length], record)
+    and sealed.load_le32(length) == length
+}
+
+fn encode(record: Record, start: Size) -> List<u8> {
+  claim spells(result, record, start)
+
+  var contents = bytes.encode(record)
+  if contents.size > max_record_size { panic("a record holds at most one block") }
+  contents.put_le32(u32(contents.size))
+  checksum.seal(contents, start)
+}
+
+fn decode(sealed: [u8], start: Size) -> Record? {
+  require sealed.size >= trailer_size
+  claim if result is not none { checksum.is_sealed(sealed, start) }
+  claim every record: Record {
+    if spells(sealed, record, start) { result == record }
+  }
+
   contents = try checksum.unseal(sealed, start)
-  (try bytes.try_decode<Record>(contents[..length]), start)
+  bytes.try_decode<Record>(contents[..sealed.size - trailer_size])
 }

@@ -60,6 +60,19 @@ ExportOptions is cli.Cli { format as "--format" }
 
 type NothingToUndo {}
 
+// No command has a way to change a page's files that goes around the store's claims.
+claim never uses files except [
+  files.read,
+  store.create,
+  Store.open_to_edit,
+  Store.open_to_read,
+  Store.write,
+  Store.finish_step,
+  Store.go_back_to,
+  WorkList.new,
+  WorkList.push,
+]
+
 fn PenOptions.pen(self) -> Pen {
   Pen { layer: @layer, color: if @erase { :paper } else { :ink } }
 }

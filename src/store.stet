@@ -52,12 +52,12 @@ spec fn Store.is_between_steps(self) -> Bool {
 pub fn Store.open_to_edit(folder: Path) -> Store {
   claim if succeeds { result.is_between_steps() }
 
-  // Recovery takes back no step that had finished, and has no other way to change the head.
+  // Recovery takes back no step that had finished, and has no other way to change the files.
   claim before Store.go_back_to(_, mark) {
     any Head.read(_) returned found { mark == found.state.finished }
   }
 
-  claim never uses Head.save except [Store.go_back_to]
+  claim never uses files except [files.read, Store.open, Head.confirm, Store.go_back_to]
   claim before Head.save(_, _) { Head.confirm returned _ }
 
   var store = Store.open(folder, is_read_only: false)
