@@ -3,14 +3,8 @@ must only panic explicitly
 
 part proofs/flood
 
-import ./bitmap { Bitmap, WordIndex, word_count, words_per_row }
+import ./bitmap { Bitmap, WordIndex, is_in, word_count, words_per_row }
 import ./geometry { tile_side }
-
-spec fn is_in(set: Bitmap, x: Int, y: Int) -> Bool {
-  0 <= x < tile_side
-    and 0 <= y < tile_side
-    and has_bit(set.words[y * words_per_row + x / 64], x % 64)
-}
 
 // Whether `set` has every open pixel that is a seed, or is beside, above or below one of its own.
 spec fn leaves_nothing_out(set: Bitmap, open: Bitmap, seeds: Bitmap) -> Bool {

@@ -1,17 +1,51 @@
 // A tile in memory, and the four forms in which it's saved.
 must only panic explicitly
 
-import ./bitmap { Bitmap, WordIndex, all_bits, word_count }
-import ./geometry { Color, Extent }
+import ./bitmap { Bitmap, WordIndex, all_bits, is_in, word_count }
+import ./geometry { Color, Extent, tile_side }
 import ./runs
 
-// A plain tile needs no bitmap, so wide areas are cheap. A bitmap has no ink outside its extent.
+// A plain tile needs no bitmap, so wide areas are cheap.
 pub type Tile = plain(Color) | drawn(Bitmap)
 
 pub type Form = blank | solid | runs | raw
 pub data Coded { form: Form, bytes: List<u8> = [] }
 
 pub const raw_size = word_count * 8
+
+// What the tile shows, whichever way it's held.
+pub spec fn Tile.ink(self, extent: Extent) -> Bitmap {
+  match self {
+    :plain(:paper) => Bitmap.empty()
+    :plain(:ink) => Bitmap.of(extent.patch())
+    :drawn(ink) => ink
+  }
+}
+
+// Whether all of the pixels are on the page.
+pub spec fn fits(pixels: Bitmap, extent: Extent) -> Bool {
+  every y in 0..tile_side {
+    every x in 0..tile_side { extent.has(x, y) or not is_in(pixels, x, y) }
+  }
+}
+
+// Whether this pixel is on the page and has this color.
+pub spec fn shows(ink: Bitmap, extent: Extent, x: Int, y: Int, color: Color) -> Bool {
+  extent.has(x, y) and is_in(ink, x, y) == (color is :ink)
+}
+
+pub spec fn shows_only(ink: Bitmap, extent: Extent, color: Color) -> Bool {
+  every y in 0..extent.height {
+    every x in 0..extent.width { is_in(ink, x, y) == (color is :ink) }
+  }
+}
+
+// Whether `pixels` are just those that show this color.
+pub spec fn shows_at(ink: Bitmap, extent: Extent, pixels: Bitmap, color: Color) -> Bool {
+  every y in 0..tile_side {
+    every x in 0..tile_side { is_in(pixels, x, y) == shows(ink, extent, x, y, color) }
+  }
+}
 
 pub fn Tile.word(self, index: WordIndex) -> u64 {
   match self {
@@ -23,11 +57,20 @@ pub fn Tile.word(self, index: WordIndex) -> u64 {
 
 // Gives the pixels in `mask` this color, and returns how many had the other one.
 pub fn Tile.paint(edit self, extent: Extent, mask: Bitmap, color: Color) -> Int {
+  claim if fits(mask, extent) { @ink(extent).is_painted((old self).ink(extent), mask, color) }
+  claim result > 0 or @ink(extent) == (old self).ink(extent)
+
   if self == :plain(color) { return 0 }
   @bitmap(extent).paint(mask, color)
 }
 
-// The same, for a mask of one word.
+pub spec fn word_fits(index: WordIndex, pixels: u64, extent: Extent) -> Bool {
+  every k in 0..64 {
+    extent.has(index % 4 * 64 + k, index / 4) or not has_bit(pixels, k)
+  }
+}
+
+// Like `paint`, for a mask of one word.
 pub fn Tile.paint_word(
   edit self,
   extent: Extent,
@@ -35,6 +78,12 @@ pub fn Tile.paint_word(
   mask: u64,
   color: Color,
 ) -> Int {
+  claim if fits((old self).ink(extent), extent) and word_fits(index, mask, extent) {
+    fits(@ink(extent), extent)
+  }
+
+  claim result > 0 or @ink(extent) == (old self).ink(extent)
+
   if self == :plain(color) { return 0 }
   bitmap.paint_word(edit @bitmap(extent).words[index], mask, color)
 }
@@ -48,18 +97,26 @@ fn Tile.bitmap(edit self, extent: Extent) -> edit Bitmap {
 
 // Gives every pixel this color, and returns how many had the other one.
 pub fn Tile.paint_all(edit self, extent: Extent, color: Color) -> Int {
-  inked = match self {
-    :plain(:paper) => 0
-    :plain(:ink) => extent.area()
-    :drawn(ink) => ink.count()
+  claim self == Tile.plain(color)
+  claim if fits((old self).ink(extent), extent) {
+    result > 0 or @ink(extent) == (old self).ink(extent)
   }
 
+  changed = match self {
+    :plain(own) => if own == color { 0 } else { extent.area() }
+    :drawn(_) => @paint(extent, Bitmap.of(extent.patch()), color)
+  }
+
+  proof if fits(@ink(extent), extent) { tells_plain_tiles(@ink(extent), extent) }
   self = :plain(color)
-  if color is :ink { extent.area() - inked } else { inked }
+  changed
 }
 
 // Returns the pixels on the page that have this color.
 pub fn Tile.pixels(self, extent: Extent, color: Color) -> Bitmap {
+  claim if color is :ink { result == @ink(extent) }
+  claim if fits(@ink(extent), extent) { shows_at(@ink(extent), extent, result, color) }
+
   match self {
     :plain(own) => if own == color { Bitmap.of(extent.patch()) } else { Bitmap.empty() }
     :drawn(ink) if color is :ink => ink
@@ -71,13 +128,39 @@ pub fn Tile.pixels(self, extent: Extent, color: Color) -> Bitmap {
   }
 }
 
-// Returns the tile in its smallest form. If the runs take as many bytes as the pixels, it's raw.
+// If the runs take as many bytes as the pixels, the smallest form is raw.
+pub spec fn Coded.is_smallest_for(self, ink: Bitmap, extent: Extent) -> Bool {
+  if shows_only(ink, extent, :paper) { return @form is :blank and @bytes.size == 0 }
+  if shows_only(ink, extent, :ink) { return @form is :solid and @bytes.size == 0 }
+  if runs.code_of(ink).size < raw_size { return @form is :runs and @bytes == runs.code_of(ink) }
+  @form is :raw and @bytes.size == raw_size
+}
+
 pub fn Tile.encode(self, extent: Extent) -> Coded {
+  claim if fits(@ink(extent), extent) { result.is_smallest_for(@ink(extent), extent) }
+  claim result.decode() is some(decoded) and decoded.ink(extent) == @ink(extent)
+
+  proof if fits(@ink(extent), extent) { tells_plain_tiles(@ink(extent), extent) }
   match self {
     :plain(:paper) => Coded { form: :blank }
     :plain(:ink) => Coded { form: :solid }
     :drawn(ink) => encode_bitmap(ink, extent)
   }
+}
+
+proof fn tells_plain_tiles(ink: Bitmap, extent: Extent) {
+  require fits(ink, extent)
+  claim shows_only(ink, extent, :paper) == ink.has_no_pixel()
+  claim shows_only(ink, extent, :paper) == (ink == Bitmap.empty())
+  claim shows_only(ink, extent, :ink) == (ink == Bitmap.of(extent.patch()))
+  claim not (shows_only(ink, extent, :paper) and shows_only(ink, extent, :ink))
+
+  if shows_only(ink, extent, :paper) {
+    prove not is_in(ink, 0, 0)
+    bitmap.same_pixels_are_equal(ink, Bitmap.empty())
+  }
+
+  if shows_only(ink, extent, :ink) { bitmap.same_pixels_are_equal(ink, Bitmap.of(extent.patch())) }
 }
 
 fn encode_bitmap(ink: Bitmap, extent: Extent) -> Coded {
@@ -86,6 +169,9 @@ fn encode_bitmap(ink: Bitmap, extent: Extent) -> Coded {
   claim result.bytes.size
     == if result.form is :blank | :solid { 0 } else { min(runs.code_of(ink).size, raw_size) }
   claim if result.form is :runs | :raw { result.decode() == Tile.drawn(ink) }
+  claim if result.form is :runs {
+    result.bytes == runs.code_of(ink) and result.bytes.size < raw_size
+  }
 
   if ink.is_empty() { return Coded { form: :blank } }
   if ink == Bitmap.of(extent.patch()) { return Coded { form: :solid } }
