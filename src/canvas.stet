@@ -1,12 +1,12 @@
 // An open page. It keeps a fixed number of tiles decoded in memory, and codes them as they leave.
 import io
 import ./bitmap { Bitmap }
-import ./checksum { Damaged }
 import ./directory { Census }
 import ./geometry { Color, Layer, Layout, Point, Spot }
+import ./picture { Picture }
 import ./space { Space }
 import ./store { Store, contents_size }
-import ./tile { Tile }
+import ./tile { Tile, fits }
 
 pub type Canvas {
   pub readonly layout: Layout,
@@ -14,8 +14,52 @@ pub type Canvas {
   cache: Map<Spot, CachedTile> = Map(),
   max_tiles: Int,
   changed_pixels: Int = 0,
+  painted: ProofOnly<SpecMap<Spot, Bitmap>> = proof_only(SpecMap()),  // the ink after each edit
+  saved: ProofOnly<SpecMap<Spot, Bitmap>> = proof_only(SpecMap()),    // the ink that was last saved
+  loads: ProofOnly<List<Load>> = proof_only([]),
 }
   claim @max_tiles >= 1 and @cache.size <= @max_tiles
+  // No tile has ink beyond the page's edge.
+  claim every spot, cached in @cache {
+    @layout.has(spot) and fits(cached.tile.ink(@layout.extent(spot)), @layout.extent(spot))
+  }
+  // The cache is never stale, and a tile that differs from what's saved is marked as changed.
+  claim every page: Picture {
+    if @began_as(page) {
+      every spot: Spot {
+        now = @picture(page).ink(spot)
+        is_saved = page.with_tiles(@saved).ink(spot) == now
+        if @cache.get(spot) is some(cached) {
+          cached.tile.ink(@layout.extent(spot)) == now and (cached.is_changed or is_saved)
+        } else {
+          is_saved
+        }
+      }
+    }
+  }
+
+// The directory gave this ink for a tile, when `saved` was the last that it had been given for it.
+spec data Load { spot: Spot, ink: Bitmap, saved: Bitmap? }
+
+// Whether each tile that was loaded was as it had last been saved, or else as it is in `page`. This
+// is all that the proofs about pixels suppose of the directory and the files below it.
+pub spec fn Canvas.began_as(self, page: Picture) -> Bool {
+  every load in @loads { load.ink == (load.saved else page.ink(load.spot)) }
+}
+
+// What the canvas shows now, if it began as `page`.
+pub spec fn Canvas.picture(self, page: Picture) -> Picture { page.with_tiles(@painted) }
+
+// Whether it's a later state of the same canvas.
+pub spec fn Canvas.follows(self, earlier: Canvas) -> Bool {
+  @layout == earlier.layout
+    and every page: Picture { earlier.began_as(page) or not @began_as(page) }
+}
+
+// Whether it's a later state, in which nothing more has been painted.
+pub spec fn Canvas.looks_like(self, earlier: Canvas) -> Bool {
+  @follows(earlier) and identical(@painted, earlier.painted)
+}
 
 data CachedTile { tile: Tile, is_changed: Bool = false }
 
@@ -35,11 +79,25 @@ pub fn change<E>(folder: Path, memory: Size, paint: fn(edit Canvas) fails E) -> 
 }
 
 fn run_step<E>(folder: Path, memory: Size, paint: fn(edit Canvas) fails E) -> Int {
+  claim if succeeds { Canvas.finish_step returned _ }
+
   var canvas = Canvas.new(Store.open_to_edit(folder), memory)
   paint(edit canvas)
-  canvas.empty_cache()
-  canvas.space.finish_step()
+  canvas.finish_step()
   canvas.changed_pixels
+}
+
+fn Canvas.finish_step(edit self) {
+  // Nothing is left in either cache when the step is made to last.
+  claim before Store.finish_step(_) {
+    Canvas.empty_cache returned _
+      and after Canvas.empty_cache(_) returned _ { Space.empty_cache returned _ }
+  }
+
+  claim if succeeds { Store.finish_step returned _ }
+
+  @empty_cache()
+  @space.finish_step()
 }
 
 // The blocks get a smaller share, since saving them takes up to twice their size again.
@@ -61,61 +119,137 @@ pub fn Canvas.census(edit self) -> Census { directory.census(edit @space) }
 
 // Returns the tile's color if it's known to have just one.
 pub fn Canvas.plain_color(edit self, spot: Spot) -> Color? {
-  if @cached(spot).tile is :plain(color) { color } else { none }
+  claim @looks_like(old self)
+  claim every page: Picture {
+    if succeeds and @began_as(page) and result is some(color) {
+      tile.shows_only(@picture(page).ink(spot), @layout.extent(spot), color)
+    }
+  }
+
+  @load(spot)
+  if @cache[spot].tile is :plain(color) { color } else { none }
 }
 
 // Returns the tile's pixels that are on the page and have this color.
 pub fn Canvas.pixels(edit self, spot: Spot, color: Color) -> Bitmap {
-  extent = @layout.extent(spot)
-  @cached(spot).tile.pixels(extent, color)
+  claim @looks_like(old self)
+  claim if succeeds { @layout.has(spot) and fits(result, @layout.extent(spot)) }
+  claim every page: Picture {
+    if succeeds and @began_as(page) {
+      tile.shows_at(@picture(page).ink(spot), @layout.extent(spot), result, color)
+    }
+  }
+
+  @load(spot)
+  @cache[spot].tile.pixels(@layout.extent(spot), color)
 }
 
 // Returns the bitmap's word that has this pixel. Its bits past the page's edge mean nothing.
 pub fn Canvas.word_at(edit self, layer: Layer, point: Point) -> u64 {
-  @cached(point.spot(layer)).tile.word(bitmap.word_index(point))
+  spot = point.spot(layer)
+  @load(spot)
+  @cache[spot].tile.word(bitmap.word_index(point))
 }
 
-// The mask has to be within the tile's part of the page.
 pub fn Canvas.paint(edit self, spot: Spot, mask: Bitmap, color: Color) {
+  proved require @layout.has(spot) and fits(mask, @layout.extent(spot))
+  claim @follows(old self)
+  claim every page: Picture {
+    if succeeds and @began_as(page) {
+      @picture(page).is_painted((old self).picture(page), spot, mask, color)
+    }
+  }
+
   extent = @layout.extent(spot)
   @edit_tile(spot, (edit tile) => tile.paint(extent, mask, color))
 }
 
-// Paints some of the pixels in the bitmap's word that has this one. They have to be on the page.
+// Paints some of the pixels in the bitmap's word that has this one.
 pub fn Canvas.paint_word_at(edit self, layer: Layer, point: Point, mask: u64, color: Color) {
+  proved require layer <= @layout.layers and point.x < @layout.width and point.y < @layout.height
+  proved require every k in 0..64 {
+    point.x / 64 * 64 + k < @layout.width or not has_bit(mask, k)
+  }
+
+  claim @follows(old self)
+
   spot = point.spot(layer)
   extent = @layout.extent(spot)
   @edit_tile(spot, (edit tile) => tile.paint_word(extent, bitmap.word_index(point), mask, color))
 }
 
 pub fn Canvas.paint_all(edit self, spot: Spot, color: Color) {
+  claim @follows(old self)
+  claim every page: Picture {
+    if succeeds and @began_as(page) {
+      whole = Bitmap.of(@layout.extent(spot).patch())
+      @picture(page).is_painted((old self).picture(page), spot, whole, color)
+    }
+  }
+
   extent = @layout.extent(spot)
   @edit_tile(spot, (edit tile) => tile.paint_all(extent, color))
 }
 
 // `paint` returns how many pixels it changed.
-fn Canvas.edit_tile(edit self, spot: Spot, paint: fn(edit Tile) -> Int) {
-  edit cached = @cached(spot)
+inline fn Canvas.edit_tile(edit self, spot: Spot, paint: fn(edit Tile) -> Int) {
+  @load(spot)
+  edit cached = @cache[spot]
   changed = paint(edit cached.tile)
   if changed > 0 { cached.is_changed = true }
+  @painted = proof_only(@painted.with_entry(spot, cached.tile.ink(@layout.extent(spot))))
   @changed_pixels += changed
 }
 
-fn Canvas.cached(edit self, spot: Spot) -> edit CachedTile fails Damaged | io.Error {
-  if not @cache.has(spot) {
-    if @cache.size >= @max_tiles { @empty_cache() }
-    tile = directory.load(edit @space, spot).decode() else fail @space.store.damage()
-    @cache[spot] = CachedTile { tile }
-  }
+// Makes sure that the tile is in the cache.
+fn Canvas.load(edit self, spot: Spot) {
+  claim @looks_like(old self)
+  claim if succeeds { @cache.has(spot) }
+  claim before directory.load(_, asked) { asked == spot }
 
-  @cache[spot]
+  if @cache.has(spot) { return }
+
+  if @cache.size >= @max_tiles { @empty_cache() }
+  extent = @layout.extent(spot)
+  loaded = directory.load(edit @space, spot).decode() else fail @space.store.damage()
+  if not loaded.is_within(extent) { fail @space.store.damage() }
+  @loads = proof_only(@loads + [Load { spot, ink: loaded.ink(extent), saved: @saved.get(spot) }])
+  @cache[spot] = CachedTile { tile: loaded }
 }
 
 fn Canvas.empty_cache(edit self) {
-  for spot, cached in @cache {
-    if cached.is_changed {
-      directory.save(edit @space, spot, cached.tile.encode(@layout.extent(spot)))
+  claim @looks_like(old self)
+  claim if succeeds { @cache.is_empty() }
+
+  // Each changed tile is saved, and in its smallest form.
+  claim if succeeds {
+    every spot, cached in old @cache {
+      not cached.is_changed or directory.save(_, spot, _) returned _
     }
+  }
+
+  claim before directory.save(_, spot, coded) {
+    (old @cache).get(spot) is some(cached)
+      and coded.is_smallest_for(
+        cached.tile.ink((old @layout).extent(spot)),
+        (old @layout).extent(spot),
+      )
+  }
+
+  for spot, cached in @cache {
+    invariant every other: Spot {
+      @saved.get(other)
+        == if @cache.get(other) is some(held) and held.is_changed and not _rest.has(other) {
+          held.tile.ink(@layout.extent(other))
+        } else {
+          (old @saved).get(other)
+        }
+    }
+
+    if not cached.is_changed { continue }
+    extent = @layout.extent(spot)
+    directory.save(edit @space, spot, cached.tile.encode(extent))
+    @saved = proof_only(@saved.with_entry(spot, cached.tile.ink(extent)))
   }
 
   @cache.clear()

@@ -7,6 +7,7 @@ import ./fill { fill }
 import ./geometry { Rectangle }
 import ./store
 import ./work_list { WorkList }
+import ./checksum
 
 with Fs, Disk, FileInfo, FileControl = FakeDisk.new()
 
@@ -199,6 +200,20 @@ fn compare_with_model(layout: Layout, step_count: Int, seed: u64, is_memory_shor
   }
 
   expect not undo()
+}
+
+test "a saved tile with ink beyond the page's edge is reported as damaged" {
+  store.create("page", Layout { width: 10, height: 10, layers: 1 })
+  spot = Spot { layer: 1, column: 0, row: 0 }
+  (x, y) = each((10, 0), (0, 10))
+  var ink = Bitmap.empty()
+  ink.add(x, y)
+  _ = change("page", 0, (edit page) => {
+    directory.save(edit page.space, spot, Tile.drawn(ink).encode(page.layout.extent(spot)))
+  })
+
+  var page = open_to_read("page", 0)
+  expect page.pixels(spot, :ink) fails checksum.Damaged { file: "page/canvas.tiles" }
 }
 
 test "a page of 2 by 2 tiles agrees with a plain grid" (seed: u64, is_memory_short: Bool) {

@@ -48,6 +48,7 @@ pub fn line(edit canvas: Canvas, pen: Pen, one_end: Point, other_end: Point) {
 // Returns the coordinate that is nearest to `step / steps` of the way between the two.
 fn along(from: Coordinate, to: Coordinate, step: Coordinate, steps: Coordinate) -> Coordinate {
   require step <= steps
+  claim min(from, to) <= result <= max(from, to)
 
   if steps == 0 { return from }
   distance = ((to - from).abs() * step + steps / 2) / steps
@@ -80,8 +81,14 @@ pub fn grid(edit canvas: Canvas, pen: Pen, corner: Point, file: io.File) {
 }
 
 fn grid_row(edit canvas: Canvas, pen: Pen, start: Point, row: [u8]) {
+  proved require pen.layer <= canvas.layout.layers
+  proved require start.x + row.size <= canvas.layout.width and start.y < canvas.layout.height
+  claim canvas.layout == old canvas.layout
+
   var mask = u64(0)
   for at, pixel in row {
+    invariant at == row.size or every k in (start.x + at) % 64..64 { not has_bit(mask, k) }
+
     x = start.x + at
     mask |= u64(Int(pixel == '#')) << (x % 64)
     if mask != 0 and (x % 64 == 63 or at == row.size - 1) {

@@ -45,6 +45,10 @@ pub fn Layout.columns(self) -> Int { @width.ceil_div(tile_side) }
 
 pub fn Layout.rows(self) -> Int { @height.ceil_div(tile_side) }
 
+pub fn Layout.has(self, spot: Spot) -> Bool {
+  spot.layer <= @layers and spot.column * tile_side < @width and spot.row * tile_side < @height
+}
+
 pub fn Layout.check_point(self, layer: Layer, point: Point) {
   @check_rectangle(layer, Rectangle { x: point.x, y: point.y, width: 1, height: 1 })
 }
@@ -59,7 +63,7 @@ pub fn Layout.check_rectangle(self, layer: Layer, area: Rectangle) {
 }
 
 pub fn Layout.extent(self, spot: Spot) -> Extent {
-  require spot.column < @columns() and spot.row < @rows()
+  require @has(spot)
 
   Extent {
     width: min(@width - spot.column * tile_side, tile_side),

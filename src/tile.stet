@@ -47,6 +47,17 @@ pub spec fn shows_at(ink: Bitmap, extent: Extent, pixels: Bitmap, color: Color) 
   }
 }
 
+pub fn Tile.is_within(self, extent: Extent) -> Bool {
+  claim result == fits(@ink(extent), extent)
+
+  :drawn(ink) = self else return true
+  if extent.width == tile_side and extent.height == tile_side { return true }
+
+  var stray = copy ink
+  _ = stray.paint(Bitmap.of(extent.patch()), :paper)
+  stray.is_empty()
+}
+
 pub fn Tile.word(self, index: WordIndex) -> u64 {
   match self {
     :plain(:paper) => 0
