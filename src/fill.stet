@@ -28,10 +28,12 @@ pub fn fill(edit canvas: Canvas, pen: Pen, start: Point, take work: WorkList) {
       painted = fill_tile(edit canvas, pen, crossing.spot, crossing.pixels.to_bitmap(crossing.side))
     } else {
       canvas.paint_all(crossing.spot, pen.color)
+      for side in Side.all {
+        painted[Int(side)] = Border.whole(layout.extent(crossing.spot), side)
+      }
     }
 
-    // There's no need to go back to the pixels that the fill came from. A full border may have
-    // bits beyond the page's edge, which do no harm, as those pixels have neither color.
+    // There's no need to go back to the pixels that the fill came from.
     edit entrance = painted[Int(crossing.side)]
     entrance = entrance.without(crossing.pixels)
     leave_tile(edit work, layout, crossing.spot, painted)

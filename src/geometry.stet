@@ -73,6 +73,8 @@ pub fn Layout.extent(self, spot: Spot) -> Extent {
 
 pub spec fn Extent.has(self, x: Int, y: Int) -> Bool { 0 <= x < @width and 0 <= y < @height }
 
+pub fn Extent.is_full(self) -> Bool { @width == tile_side and @height == tile_side }
+
 pub fn Extent.area(self) -> Int { @width * @height }
 
 pub fn Extent.patch(self) -> Patch { Patch { left: 0, top: 0, right: @width, bottom: @height } }

@@ -51,7 +51,7 @@ pub fn Tile.is_within(self, extent: Extent) -> Bool {
   claim result == fits(@ink(extent), extent)
 
   :drawn(ink) = self else return true
-  if extent.width == tile_side and extent.height == tile_side { return true }
+  if extent.is_full() { return true }
 
   var stray = copy ink
   _ = stray.paint(Bitmap.of(extent.patch()), :paper)
