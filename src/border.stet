@@ -33,7 +33,7 @@ pub fn neighbor(layout: Layout, spot: Spot, side: Side) -> Spot? {
 }
 
 // Returns the x and y of a pixel along the side.
-inline fn pixel_on(side: Side, along: Offset) -> (Offset, Offset) {
+pub inline fn pixel_on(side: Side, along: Offset) -> (Offset, Offset) {
   match side {
     :left => (0, along)
     :right => (tile_side - 1, along)
@@ -63,7 +63,7 @@ pub spec fn Border.covers(self, side: Side, x: Int, y: Int) -> Bool {
 pub fn Border.full() -> Border { Border { words: [all_bits; words_per_row] } }
 
 // Returns all of the side's pixels that are on the page.
-pub fn Border.whole(extent: Extent, side: Side) -> Border {
+pub inline fn Border.whole(extent: Extent, side: Side) -> Border {
   claim every y in 0..tile_side {
     every x in 0..tile_side {
       result.covers(side, x, y) == (side.has(x, y) and extent.has(x, y))

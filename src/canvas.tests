@@ -157,7 +157,10 @@ fn paint_both(edit grid: Grid, edit rng: random.Rng, paint: Paint, pen: Pen, mem
   }
 
   changed = change("page", memory, (edit page) => match paint {
-    :fill => fill(edit page, pen, start, WorkList.new("page", memory))
+    :fill => {
+      var work = WorkList.new("page", memory)
+      fill(edit page, pen, start, edit work)
+    }
     :line => draw.line(edit page, pen, start, end)
     :rectangle => draw.rectangle(edit page, pen, area)
     :speckles => draw.grid(edit page, pen, Point { x: area.x, y: area.y }, io.open("grid"))

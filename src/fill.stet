@@ -1,56 +1,168 @@
 // A flood fill over a whole layer. It works on one tile at a time, and leaves each place where it
 // comes up to another tile on the work list. A tile may be entered many times.
-import ./bitmap { Bitmap }
+part proofs/fill, proofs/fill_tile, proofs/fill_canvas
+
+import ./bitmap { Bitmap, is_in }
 import ./border { Border, Side }
 import ./canvas { Canvas }
 import ./draw { Pen }
 import ./flood
-import ./geometry { Layout, Point, Spot, tile_side }
+import ./geometry { Color, Layout, Point, Spot, TileIndex, tile_side }
+import ./picture { Picture, Pixel }
+import ./tile
 import ./work_list { Crossing, WorkList }
 
-// Paints the pixels that can be reached from `start` by steps up, down, left and right, without
-// meeting one that has the pen's color already.
-pub fn fill(edit canvas: Canvas, pen: Pen, start: Point, take work: WorkList) {
-  layout = canvas.layout
-  layout.check_point(pen.layer, start)
+// A fill that has been asked for. What it should do is defined here without regard to tiles.
+spec data Job { layout: Layout, before: Picture, color: Color, start: Pixel }
 
-  var seed = Bitmap.empty()
-  seed.add(start.x % tile_side, start.y % tile_side)
-  spot = start.spot(pen.layer)
-  leave_tile(edit work, layout, spot, fill_tile(edit canvas, pen, spot, seed))
+spec fn Job.is_open(self, pixel: Pixel) -> Bool {
+  pixel.is_on(@layout) and @before.has(pixel) != (@color is :ink)
+}
 
-  while work.pop() is some(crossing) {
-    plain_color = canvas.plain_color(crossing.spot)
-    if plain_color == pen.color { continue }
+spec fn Job.has_changed(self, now: Picture, pixel: Pixel) -> Bool {
+  now.has(pixel) != @before.has(pixel)
+}
 
-    var painted = [Border.full(); 4]
-    if plain_color is none {
-      painted = fill_tile(edit canvas, pen, crossing.spot, crossing.pixels.to_bitmap(crossing.side))
-    } else {
-      canvas.paint_all(crossing.spot, pen.color)
-      for side in Side.all {
-        painted[Int(side)] = Border.whole(layout.extent(crossing.spot), side)
-      }
+// Whether the region has each open pixel that is the start, or touches one of its own.
+spec fn Job.is_enclosed_by(self, region: Picture) -> Bool {
+  (region.has(@start) or not @is_open(@start)) and every from: Pixel {
+    every to: Pixel {
+      if region.has(from) and from.touches(to) and @is_open(to) { region.has(to) }
     }
-
-    // There's no need to go back to the pixels that the fill came from.
-    edit entrance = painted[Int(crossing.side)]
-    entrance = entrance.without(crossing.pixels)
-    leave_tile(edit work, layout, crossing.spot, painted)
   }
 }
 
+// A pixel is connected to the start if no such region can leave it out.
+spec fn Job.is_connected(self, pixel: Pixel) -> Bool {
+  opaque
+  @is_open(pixel) and every region: Picture { region.has(pixel) or not @is_enclosed_by(region) }
+}
+
+// Whether only connected pixels have changed, and the change leaves none of those out: it has the
+// start, and each open pixel that touches a changed one.
+spec fn Job.is_done(self, now: Picture) -> Bool {
+  (every pixel: Pixel { @is_connected(pixel) or not @has_changed(now, pixel) })
+    and (@has_changed(now, @start) or not @is_open(@start))
+    and every from: Pixel {
+      every to: Pixel {
+        if @has_changed(now, from) and from.touches(to) and @is_open(to) { @has_changed(now, to) }
+      }
+    }
+}
+
+spec fn job_for(layout: Layout, before: Picture, pen: Pen, start: Point) -> Job {
+  Job { layout, before, color: pen.color, start: Pixel.at(pen.layer, start) }
+}
+
+// Paints the pixels that can be reached from `start` by steps up, down, left and right, without
+// meeting one that has the pen's color already.
+pub fn fill(edit canvas: Canvas, pen: Pen, start: Point, edit work: WorkList) {
+  proved require work.pending().is_empty()
+
+  // Of all the pixels on all the layers, exactly the connected ones change.
+  // - It supposes that tiles and crossings that went to disk came back as they were saved.
+  claim every page: Picture {
+    job = job_for(old canvas.layout, (old canvas).picture(page), pen, start)
+    if succeeds and canvas.began_as(page) and work.is_intact() { job.is_done(canvas.picture(page)) }
+  }
+
+  canvas.layout.check_point(pen.layer, start)
+  begin(edit canvas, pen, start, edit work)
+  loop {
+    invariant is_filling(old canvas, pen, start, canvas, work)
+
+    if not take_crossing(edit canvas, pen.color, edit work) { break }
+  }
+}
+
+fn begin(edit canvas: Canvas, pen: Pen, start: Point, edit work: WorkList) {
+  proved require work.pending().is_empty()
+  claim if succeeds { is_filling(old canvas, pen, start, canvas, work) }
+
+  var seeds = Bitmap.empty()
+  seeds.add(start.x % tile_side, start.y % tile_side)
+  spot = start.spot(pen.layer)
+  painted = fill_tile(edit canvas, pen.color, spot, seeds)
+  leave_tile(edit work, canvas.layout, spot, painted)
+
+  spec visit = Visit { layout: canvas.layout, color: pen.color, spot, seeds, painted }
+  proof has_begun(visit, old canvas, pen, start, canvas, work)
+}
+
+// Carries the fill over one crossing from the work list. Returns false if there was none.
+fn take_crossing(edit canvas: Canvas, color: Color, edit work: WorkList) -> Bool {
+  claim if succeeds { keeps_filling(color, old canvas, old work, canvas, work) }
+  claim if succeeds and work.is_intact() { result or work.pending().is_empty() }
+
+  crossing = work.pop() else return false
+  Crossing { spot, side, pixels } = crossing
+  plain_color = canvas.plain_color(spot)
+  if plain_color == color {
+    proof has_skipped(color, crossing, old canvas, old work, canvas, work)
+    return true
+  }
+
+  painted = if plain_color is none {
+    fill_tile(edit canvas, color, spot, pixels.to_bitmap(side))
+  } else {
+    fill_plain_tile(edit canvas, color, spot)
+  }
+
+  // There's no need to go back to the pixels that the fill came from.
+  var exits = copy painted
+  exits[Int(side)] = painted[Int(side)].without(pixels)
+  spec rest = work.pending()
+  leave_tile(edit work, canvas.layout, spot, exits)
+
+  spec visit = Visit { layout: canvas.layout, color, spot, seeds: pixels.to_bitmap(side), painted }
+  proof has_crossed(visit, crossing, exits, rest, old canvas, old work, canvas, work)
+  true
+}
+
 // Fills within one tile, and returns the pixels that it painted along each side.
-fn fill_tile(edit canvas: Canvas, pen: Pen, spot: Spot, seeds: Bitmap) -> [Border; 4] {
-  reached = flood.connected(canvas.pixels(spot, pen.color.opposite()), seeds)
-  canvas.paint(spot, reached, pen.color)
-  var painted = [Border.full(); 4]
-  for side in Side.all { painted[Int(side)] = Border.of(reached, side) }
+fn fill_tile(edit canvas: Canvas, color: Color, spot: Spot, seeds: Bitmap) -> [Border; 4] {
+  claim if succeeds {
+    visit = Visit { layout: canvas.layout, color, spot, seeds, painted: result }
+    visit.is_made(old canvas, canvas)
+  }
+
+  open = canvas.pixels(spot, color.opposite())
+  reached = flood.connected(open, seeds)
+  canvas.paint(spot, reached, color)
+  painted = for_each_side(side => Border.of(reached, side))
+
+  spec visit = Visit { layout: canvas.layout, color, spot, seeds, painted }
+  proof has_flooded(visit, open, reached, old canvas, canvas)
   painted
 }
 
+// The same for a tile that is all of the other color, where any seed would reach every pixel.
+inline fn fill_plain_tile(edit canvas: Canvas, color: Color, spot: Spot) -> [Border; 4] {
+  claim if succeeds { paints_whole_tile(color, spot, result, old canvas, canvas) }
+
+  extent = canvas.layout.extent(spot)
+  canvas.paint_all(spot, color)
+  for_each_side(side => Border.whole(extent, side))
+}
+
+inline fn for_each_side(border_on: fn(Side) -> Border) -> [Border; 4] {
+  [border_on(:left), border_on(:right), border_on(:top), border_on(:bottom)]
+}
+
 fn leave_tile(edit work: WorkList, layout: Layout, spot: Spot, painted: [Border; 4]) {
-  for side in Side.all {
+  claim work.is_intact() == (old work).is_intact()
+  claim if succeeds {
+    adds_exits((old work).pending(), work.pending(), layout, spot, painted)
+  }
+
+  for done, side in Side.all {
+    invariant every crossing: Crossing {
+      work.pending().has(crossing)
+        == ((old work).pending().has(crossing)
+          or (is_exit(crossing, layout, spot, painted)
+            and Int(border.opposite(crossing.side)) < done))
+    }
+
     pixels = painted[Int(side)]
     if pixels.is_empty() { continue }
     next = border.neighbor(layout, spot, side) else continue

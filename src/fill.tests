@@ -8,7 +8,8 @@ const ink = Pen { layer: 1, color: :ink }
 
 fn fill_from(start: Point, memory: Size) -> Int {
   canvas.change("page", memory, (edit page) => {
-    fill(edit page, ink, start, WorkList.new("page", memory))
+    var work = WorkList.new("page", memory)
+    fill(edit page, ink, start, edit work)
   })
 }
 

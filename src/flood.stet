@@ -4,10 +4,10 @@ must only panic explicitly
 part proofs/flood
 
 import ./bitmap { Bitmap, WordIndex, is_in, word_count, words_per_row }
-import ./geometry { tile_side }
+import ./geometry { Extent, tile_side }
 
 // Whether `set` has every open pixel that is a seed, or is beside, above or below one of its own.
-spec fn leaves_nothing_out(set: Bitmap, open: Bitmap, seeds: Bitmap) -> Bool {
+pub spec fn leaves_nothing_out(set: Bitmap, open: Bitmap, seeds: Bitmap) -> Bool {
   every y in 0..tile_side {
     every x in 0..tile_side {
       if is_in(open, x, y) and (is_in(seeds, x, y) or touches(set, x, y)) { is_in(set, x, y) }
@@ -23,18 +23,20 @@ spec fn is_within(part: Bitmap, set: Bitmap) -> Bool {
   }
 }
 
-spec fn touches(set: Bitmap, x: Int, y: Int) -> Bool {
+pub spec fn touches(set: Bitmap, x: Int, y: Int) -> Bool {
   is_in(set, x - 1, y) or is_in(set, x + 1, y) or is_in(set, x, y - 1) or is_in(set, x, y + 1)
+}
+
+// Whether `set` is the smallest set that leaves nothing out.
+pub spec fn is_flood(set: Bitmap, open: Bitmap, seeds: Bitmap) -> Bool {
+  is_within(set, open) and leaves_nothing_out(set, open, seeds) and every other: Bitmap {
+    if leaves_nothing_out(other, open, seeds) { is_within(set, other) }
+  }
 }
 
 // Returns the open pixels that can be reached from an open seed by steps up, down, left and right.
 pub fn connected(open: Bitmap, seeds: Bitmap) -> Bitmap {
-  // It's the smallest set that leaves nothing out.
-  claim is_within(result, open)
-  claim leaves_nothing_out(result, open, seeds)
-  claim every other: Bitmap {
-    if leaves_nothing_out(other, open, seeds) { is_within(result, other) }
-  }
+  claim is_flood(result, open, seeds)
 
   var reached = Bitmap.empty(), pending = List<WordIndex>()
   for at in 0..word_count {

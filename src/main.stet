@@ -84,7 +84,8 @@ fn run(folder: Path, memory: Size, command: Command) {
     :draw(shape) =>
       print_change(canvas.change(folder, memory, (edit page) => draw_shape(edit page, shape)))
     :fill(x, y, options) => print_change(canvas.change(folder, memory, (edit page) => {
-      fill(edit page, options.pen(), Point { x, y }, WorkList.new(folder, memory))
+      var work = WorkList.new(folder, memory)
+      fill(edit page, options.pen(), Point { x, y }, edit work)
     }))
     :undo => {
       var opened = Store.open_to_edit(folder)

@@ -1,11 +1,37 @@
 // What a whole page shows, for claims to talk about. No such value is ever built.
-import ./bitmap { Bitmap }
-import ./geometry { Color, Spot }
+import ./bitmap { Bitmap, Offset, is_in }
+import ./geometry { Color, Layer, Layout, Point, Spot, tile_side }
+
+pub spec data Pixel { spot: Spot, x: Offset, y: Offset }
+
+pub spec fn Pixel.at(layer: Layer, point: Point) -> Pixel {
+  claim result.spot.layer == layer and result.page_x() == point.x and result.page_y() == point.y
+
+  Pixel { spot: point.spot(layer), x: point.x % tile_side, y: point.y % tile_side }
+}
+
+pub spec fn Pixel.page_x(self) -> Int { @spot.column * tile_side + @x }
+
+pub spec fn Pixel.page_y(self) -> Int { @spot.row * tile_side + @y }
+
+pub spec fn Pixel.is_on(self, layout: Layout) -> Bool {
+  @spot.layer <= layout.layers and @page_x() < layout.width and @page_y() < layout.height
+}
+
+// Whether they are side by side, or one above the other. Their tiles make no difference.
+pub spec fn Pixel.touches(self, other: Pixel) -> Bool {
+  across = @page_x() - other.page_x()
+  down = @page_y() - other.page_y()
+  @spot.layer == other.spot.layer
+    and ((across is -1 | 1 and down == 0) or (across == 0 and down is -1 | 1))
+}
 
 // A tile that isn't listed is blank.
 pub spec data Picture { tiles: SpecMap<Spot, Bitmap> }
 
 pub spec fn Picture.ink(self, spot: Spot) -> Bitmap { @tiles.get(spot) else Bitmap.empty() }
+
+pub spec fn Picture.has(self, pixel: Pixel) -> Bool { is_in(@ink(pixel.spot), pixel.x, pixel.y) }
 
 pub spec fn Picture.with_tiles(self, tiles: SpecMap<Spot, Bitmap>) -> Picture {
   claim every spot: Spot { result.ink(spot) == (tiles.get(spot) else @ink(spot)) }

@@ -246,3 +246,44 @@ proof fn in_pixels(set: Bitmap, open: Bitmap, seeds: Bitmap) {
 
   settled_leaves_nothing_out(set, open, seeds)
 }
+
+// If a tile's whole part of the page is open, one seed there reaches all of it.
+pub proof fn floods_an_open_tile(extent: Extent, seeds: Bitmap, seed_x: Int, seed_y: Int) {
+  require extent.has(seed_x, seed_y), is_in(seeds, seed_x, seed_y)
+
+  spec whole = Bitmap.of(extent.patch())
+  claim is_flood(whole, whole, seeds)
+
+  prove every other: Bitmap {
+    if leaves_nothing_out(other, whole, seeds) { is_within(whole, other) }
+  } by {
+    prove is_in(other, seed_x, seed_y)
+    prove every y in 0..extent.height {
+      every x in 0..extent.width { is_in(other, x, y) }
+    } by {
+      walks_to(extent, seeds, other, seed_x, seed_y, x, y)
+    }
+  }
+}
+
+proof fn walks_to(
+  extent: Extent,
+  seeds: Bitmap,
+  set: Bitmap,
+  x: Int,
+  y: Int,
+  to_x: Int,
+  to_y: Int,
+) {
+  require leaves_nothing_out(set, Bitmap.of(extent.patch()), seeds)
+  require extent.has(x, y), extent.has(to_x, to_y), is_in(set, x, y)
+  claim is_in(set, to_x, to_y)
+  decreases (to_x - x).abs() + (to_y - y).abs()
+
+  if x != to_x or y != to_y {
+    next_x = x + (to_x - x).sign()
+    next_y = if x == to_x { y + (to_y - y).sign() } else { y }
+    prove is_in(Bitmap.of(extent.patch()), next_x, next_y) and touches(set, next_x, next_y)
+    walks_to(extent, seeds, set, next_x, next_y, to_x, to_y)
+  }
+}

@@ -1,0 +1,187 @@
+// What one visit to a tile does to the page, whether it floods a bitmap or paints a plain tile.
+part of fill
+
+spec data Visit { layout: Layout, color: Color, spot: Spot, seeds: Bitmap, painted: [Border; 4] }
+
+spec fn Visit.is_open(self, before: Picture, pixel: Pixel) -> Bool {
+  pixel.spot == @spot and pixel.is_on(@layout) and before.has(pixel) != (@color is :ink)
+}
+
+spec fn Visit.is_seed(self, pixel: Pixel) -> Bool {
+  pixel.spot == @spot and is_in(@seeds, pixel.x, pixel.y)
+}
+
+spec fn Visit.is_enclosed_by(self, before: Picture, region: Picture) -> Bool {
+  (every pixel: Pixel {
+    if @is_seed(pixel) and @is_open(before, pixel) { region.has(pixel) }
+  })
+    and every from: Pixel {
+      every to: Pixel {
+        if from.spot == @spot and region.has(from) and from.touches(to) and @is_open(before, to) {
+          region.has(to)
+        }
+      }
+    }
+}
+
+// Whether it changed just the tile's pixels that are connected to its seeds, and noted its borders.
+spec fn Visit.floods(self, before: Picture, after: Picture) -> Bool {
+  opaque
+  (every pixel: Pixel {
+    if differs(before, after, pixel) {
+      @is_open(before, pixel)
+    } else {
+      not (@is_seed(pixel) and @is_open(before, pixel))
+    }
+  })
+    and (every from: Pixel {
+      every to: Pixel {
+        if differs(before, after, from) and from.touches(to) and @is_open(before, to) {
+          differs(before, after, to)
+        }
+      }
+    })
+    and (every region: Picture {
+      if @is_enclosed_by(before, region) {
+        every pixel: Pixel { region.has(pixel) or not differs(before, after, pixel) }
+      }
+    })
+    and every side: Side {
+      every pixel: Pixel {
+        if pixel.spot == @spot {
+          @painted[Int(side)].covers(side, pixel.x, pixel.y)
+            == (side.has(pixel.x, pixel.y) and differs(before, after, pixel))
+        }
+      }
+    }
+}
+
+spec fn differs(before: Picture, after: Picture, pixel: Pixel) -> Bool {
+  after.has(pixel) != before.has(pixel)
+}
+
+spec fn has_borders(painted: [Border; 4], pixels: Bitmap) -> Bool {
+  every side: Side {
+    every y in 0..tile_side {
+      every x in 0..tile_side {
+        painted[Int(side)].covers(side, x, y) == (side.has(x, y) and is_in(pixels, x, y))
+      }
+    }
+  }
+}
+
+spec fn Visit.enters_plain_tile(self, before: Picture) -> Bool {
+  @layout.has(@spot)
+    and tile.shows_only(before.ink(@spot), @layout.extent(@spot), @color.opposite())
+    and any seed: Pixel { @is_seed(seed) and seed.is_on(@layout) }
+}
+
+// Whether `open` was read from the picture before, and `reached` was painted to make the one after.
+spec fn Visit.paints(self, open: Bitmap, reached: Bitmap, before: Picture, after: Picture) -> Bool {
+  @layout.has(@spot)
+    and tile.shows_at(before.ink(@spot), @layout.extent(@spot), open, @color.opposite())
+    and after.is_painted(before, @spot, reached, @color)
+}
+
+proof fn floods_a_tile(
+  visit: Visit,
+  open: Bitmap,
+  reached: Bitmap,
+  before: Picture,
+  after: Picture,
+) {
+  require flood.is_flood(reached, open, visit.seeds), has_borders(visit.painted, reached)
+  require visit.paints(open, reached, before, after)
+  claim visit.floods(before, after)
+
+  prove every pixel: Pixel {
+    differs(before, after, pixel) == (pixel.spot == visit.spot and is_in(reached, pixel.x, pixel.y))
+  }
+
+  prove every pixel: Pixel {
+    visit.is_open(before, pixel) == (pixel.spot == visit.spot and is_in(open, pixel.x, pixel.y))
+  }
+
+  prove every region: Picture {
+    if visit.is_enclosed_by(before, region) {
+      flood.leaves_nothing_out(region.ink(visit.spot), open, visit.seeds)
+    }
+  } by {
+    encloses_a_tile(visit, open, before, region)
+  }
+
+  prove every from: Pixel {
+    every to: Pixel {
+      if differs(before, after, from) and from.touches(to) and visit.is_open(before, to) {
+        differs(before, after, to)
+      }
+    }
+  }
+
+  unfold visit.floods(before, after)
+}
+
+proof fn encloses_a_tile(visit: Visit, open: Bitmap, before: Picture, region: Picture) {
+  require visit.is_enclosed_by(before, region)
+  require every pixel: Pixel {
+    visit.is_open(before, pixel) == (pixel.spot == visit.spot and is_in(open, pixel.x, pixel.y))
+  }
+
+  claim flood.leaves_nothing_out(region.ink(visit.spot), open, visit.seeds)
+
+  ink = region.ink(visit.spot)
+  prove every y in 0..tile_side {
+    every x in 0..tile_side {
+      if is_in(open, x, y) and (is_in(visit.seeds, x, y) or flood.touches(ink, x, y)) {
+        is_in(ink, x, y)
+      }
+    }
+  } by {
+    to = Pixel { spot: visit.spot, x, y }
+    prove visit.is_open(before, to)
+    if is_in(ink, x - 1, y) {
+      spreads_in_tile(visit, before, region, Pixel { ..to, x: x - 1 }, to)
+    }
+
+    if is_in(ink, x + 1, y) {
+      spreads_in_tile(visit, before, region, Pixel { ..to, x: x + 1 }, to)
+    }
+
+    if is_in(ink, x, y - 1) {
+      spreads_in_tile(visit, before, region, Pixel { ..to, y: y - 1 }, to)
+    }
+
+    if is_in(ink, x, y + 1) {
+      spreads_in_tile(visit, before, region, Pixel { ..to, y: y + 1 }, to)
+    }
+
+    prove region.has(to)
+  }
+}
+
+proof fn spreads_in_tile(visit: Visit, before: Picture, region: Picture, from: Pixel, to: Pixel) {
+  require visit.is_enclosed_by(before, region), visit.is_open(before, to)
+  require from.spot == visit.spot, region.has(from), from.touches(to)
+  claim region.has(to)
+}
+
+proof fn floods_a_plain_tile(visit: Visit, before: Picture, after: Picture) {
+  require visit.enters_plain_tile(before)
+
+  spec whole = Bitmap.of(visit.layout.extent(visit.spot).patch())
+
+  require has_borders(visit.painted, whole),
+    after.is_painted(before, visit.spot, whole, visit.color)
+
+  claim visit.floods(before, after)
+
+  prove every seed: Pixel {
+    if visit.is_seed(seed) and seed.is_on(visit.layout) {
+      flood.is_flood(whole, whole, visit.seeds)
+    }
+  } by {
+    flood.floods_an_open_tile(visit.layout.extent(visit.spot), visit.seeds, seed.x, seed.y)
+  }
+
+  floods_a_tile(visit, whole, whole, before, after)
+}
