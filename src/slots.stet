@@ -4,6 +4,8 @@
 // have been handed out, and for each size of slot the address of a free one. A free slot begins
 // with the address of the next. All of that is in the space, so undo restores it along with the
 // tiles.
+part ledger
+
 import ./space { Space }
 
 pub const max_size = 8192
@@ -59,12 +61,40 @@ pub const nowhere = 0
 pub type SlotSize = Int where 1 <= it <= max_size
 pub data Slot { address: Size, size: SlotSize }
 
-fn class_of(size: SlotSize) -> Size { sizes.partition_point(room => room < size) }
+type Class = Int where 0 <= it < sizes.size
+
+fn class_of(size: SlotSize) -> Class {
+  claim size <= sizes[result]
+
+  sizes.partition_point(room => room < size)
+}
 
 fn free_list_of(size: SlotSize) -> Size { free_lists_address + 8 * class_of(size) }
 
 // Saves the bytes, in the previous slot if that's the right size, and otherwise frees it.
 pub fn save(edit space: Space, bytes: [u8], previous: Slot? = none) -> Slot {
+  // No other slot that is in use overlaps the new one, or has any of its bytes written.
+  claim every ledger: Ledger {
+    if succeeds and ledger.was_read() and ledger.may_release(previous) {
+      ledger.is_clear(result.address, result.size, previous) and ledger.was_spared(previous)
+    }
+  }
+
+  // The header and the free lists are left sound, for the next call to rely on.
+  claim every ledger: Ledger {
+    if succeeds and ledger.was_read() and ledger.may_release(previous) {
+      next = ledger.after_saving(result.size, previous)
+      ledger.became(next) and next.holds(result) and next.keeps_slots_of(ledger, previous)
+    }
+  }
+
+  claim if succeeds {
+    result.size == bytes.size
+      and last Space.write(_, at, written) returned _
+      and at == result.address
+      and written == bytes
+  }
+
   size: SlotSize = bytes.size
   if previous is some(slot) {
     if class_of(slot.size) == class_of(size) {
@@ -87,6 +117,13 @@ pub fn load(edit space: Space, slot: Slot) -> List<u8> {
 }
 
 pub fn free(edit space: Space, slot: Slot) {
+  claim every ledger: Ledger {
+    if succeeds and ledger.was_read() and ledger.may_release(slot) {
+      next = ledger.after_freeing(slot)
+      ledger.was_spared(slot) and ledger.became(next) and next.keeps_slots_of(ledger, slot)
+    }
+  }
+
   list = free_list_of(slot.size)
   next = space.read_address(list)
   space.write_address(slot.address, next)
