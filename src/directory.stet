@@ -1,5 +1,7 @@
 // Finds each tile's form and slot, in a radix tree whose nodes are made as they're needed. So the
 // parts of a page that were never drawn on take no room at all.
+part tree
+
 import ./geometry { Layout, Spot }
 import ./slots { Slot, SlotSize, nowhere }
 import ./space { Space }
@@ -24,6 +26,17 @@ pub fn load(edit space: Space, spot: Spot) -> Coded {
 }
 
 pub fn save(edit space: Space, spot: Spot, coded: Coded) {
+  // The only slot that it gives back, or saves over, is the one that this tile's entry had.
+  claim before read_entry(_, at) { is_entry_of(spot, at) }
+  claim before slots.free(_, freed) { last read_entry returned entry and entry.slot == freed }
+  claim before slots.save(_, _, reused) {
+    reused is none or (last read_entry returned entry and entry.slot == reused)
+  }
+
+  claim if succeeds {
+    last Space.write_word(_, at, _) returned _ and is_entry_of(spot, at)
+  }
+
   address = find_entry(edit space, spot, may_grow: true) else panic("missing nodes are made")
   previous = read_entry(edit space, address).slot
   var entry = Entry { form: coded.form, slot: none }
@@ -34,6 +47,10 @@ pub fn save(edit space: Space, spot: Spot, coded: Coded) {
   }
 
   space.write_word(address, entry.pack())
+}
+
+spec fn is_entry_of(spot: Spot, address: Size) -> Bool {
+  any find_entry(_, asked, _) returned found { asked == spot and found == address }
 }
 
 // Counts the tiles of all the layers.
@@ -69,21 +86,50 @@ fn Census.add(edit self, entry: Entry) {
 
 // Returns the address of the tile's entry, or none if its leaf is missing and mayn't be made.
 fn find_entry(edit space: Space, spot: Spot, may_grow: Bool) -> Size? {
+  // It follows the tile's own path, through whichever tree the space has by the time it returns.
+  claim every tree: Tree {
+    if succeeds and result is some(address) and tree.was_walked() {
+      tree.entry_address(old space.store.layout(), spot) == address
+    }
+  }
+
   layout = space.store.layout()
   number = tile_number(layout, spot)
   var address: Size = slots.root_address
   for level in reverse 0..depth(layout) {
-    var node = space.read_address(address)
-    if node == nowhere {
-      if not may_grow { return none }
-      node = slots.save(edit space, empty_node).address
-      space.write_address(address, node)
+    invariant every tree: Tree {
+      if tree.was_walked() { tree.address_at(depth(layout), level, number) == address }
     }
 
+    node = try follow_link(edit space, address, may_grow)
     address = node + 8 * ((number >> (level * node_bits)) % node_words)
   }
 
   address
+}
+
+// Returns the node that the link at this address leads to, or none if it's missing and mayn't be
+// made.
+fn follow_link(edit space: Space, link: Size, may_grow: Bool) -> Size? {
+  // A node is only made where there was none, and gets a slot of its own.
+  claim before slots.save(_, bytes, previous) {
+    bytes == empty_node and previous is none and Space.read_address(_, link) returned 0
+  }
+
+  claim if succeeds and result is some(node) {
+    (node != nowhere and Space.read_address(_, link) returned node)
+      or (last slots.save returned slot
+        and slot.address == node
+        and Space.write_address(_, link, node) returned _)
+  }
+
+  found = space.read_address(link)
+  if found != nowhere { return found }
+  if not may_grow { return none }
+
+  made = slots.save(edit space, empty_node).address
+  space.write_address(link, made)
+  made
 }
 
 // Numbers the tiles a leaf at a time. The number's bytes are the tile's path through the tree.
@@ -94,6 +140,8 @@ fn tile_number(layout: Layout, spot: Spot) -> Int {
 }
 
 fn depth(layout: Layout) -> Int {
+  claim 1 <= result <= 8
+
   last = Spot { layer: layout.layers, column: layout.columns() - 1, row: layout.rows() - 1 }
   max(u64(tile_number(layout, last)).bit_width().ceil_div(node_bits), 1)
 }
@@ -101,6 +149,8 @@ fn depth(layout: Layout) -> Int {
 // From the lowest, an entry has 2 bits for the form, 14 for the slot's size and 48 for its address.
 // A blank tile's is 0, as in a new node.
 fn Entry.pack(self) -> u64 {
+  claim if (@form is :blank | :solid) == (@slot is none) { unpack(result) == self }
+
   slot = @slot else return u64(Int(@form))
   (u64(slot.address) << 16) | (u64(slot.size) << 2) | u64(Int(@form))
 }
