@@ -40,6 +40,7 @@ pub fn History.save(self, start: Size, records: [Record]) -> Size {
 
 pub fn History.cut(self, size: Size) {
   claim before io.File.resize(_, kept) { kept == size }
+  claim if succeeds { io.File.resize returned _ }
 
   @file.resize(size)
 }

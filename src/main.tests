@@ -158,6 +158,7 @@ table Change     | arguments: Str {
   fill           | "page fill 0 0"
   fill_in_parts  | "page --memory 0 fill 0 0"
   erase_in_parts | "page --memory 0 draw rect 0 0 590 290 --erase"
+  grid_in_parts  | "page --memory 0 draw grid 300 230 tone"
 }
 
 test "whatever fails, a change is made completely or not at all" with scenarios {

@@ -83,6 +83,12 @@ test "a block that is damaged or cut off is reported" {
   expect saved() fails Damaged { file: "page/canvas.tiles" }
 }
 
+test "a history that is cut off is reported, even to a reader" {
+  first_step()
+  io.open_to_write("page/canvas.history").resize(3)
+  expect saved() fails Damaged { file: "page/canvas.history" }
+}
+
 fn undo() -> Bool {
   var store = Store.open_to_edit("page")
   store.undo()
@@ -123,4 +129,73 @@ test "damaged history stops an undo before it changes anything" {
   io.open_to_write("page/canvas.history").write_at(100, "?")
   expect undo() fails Damaged { file: "page/canvas.history" }
   expect saved() == [5, 2, 6, 0]
+}
+
+// Each edit changes one byte and is written at once, so a step may overwrite a block many times.
+// Edits only reach one block past the end, since new blocks leave no gap.
+data Edit { block: u8, at: u16, byte: u8 }
+type Command = step(Edit, List<Edit>) | undo
+type Ending = finishes | is_killed | loses_power(after: Operations, seed: u8)
+type Operations = Int where 0 <= it <= 40
+
+fn edited(take blocks: List<Block>, change: Edit) -> (List<Block>, Size) {
+  number = Int(change.block) % min(blocks.size + 1, 3)
+  if number == blocks.size { blocks.push(block_of(number, 0)) }
+  blocks[number].contents[Int(change.at) % contents_size] = change.byte
+  (blocks, number)
+}
+
+fn run_command(command: Command, take blocks: List<Block>, is_killed: Bool) {
+  var store = Store.open_to_edit("page")
+  :step(first, rest) = command else {
+    _ = store.undo()
+    return
+  }
+
+  for change in [first] + rest {
+    (next, number) = edited(blocks, change)
+    store.write([next[number]])
+    blocks = next
+  }
+
+  if not is_killed { store.finish_step() }
+}
+
+test "steps, undos, kills and power cuts in any order leave a whole version" (
+  runs: List<(Command, Ending)>,
+) {
+  create("page", layout)
+  var versions: List<List<Block>> = [[]]
+  for (command, ending) in runs {
+    blocks = copy versions[versions.size - 1]
+    var if_done = copy versions
+    if command is :step(first, rest) {
+      var next = copy blocks
+      for change in [first] + rest { next = edited(next, change).0 }
+      if_done.push(next)
+    } else if versions.size > 1 {
+      _ = if_done.pop()
+    }
+
+    if ending is :is_killed and command is :step(_, _) {
+      // Nothing looks at the page now, so that the next run may be cut short while it recovers.
+      run_command(command, blocks, is_killed: true)
+      continue
+    }
+
+    var is_done = true
+    if ending is :loses_power(after, seed) {
+      Disk.power_loss_after = after
+      run_command(command, blocks, is_killed: false) catch _ { is_done = false }
+      Disk.restart(seed)
+    } else {
+      run_command(command, blocks, is_killed: false)
+    }
+
+    store = Store.open_to_read("page")
+    if is_done or store.steps() == if_done.size - 1 { versions = if_done }
+    expect store.steps() == versions.size - 1
+    expect List.filled_by(store.block_count, number => store.read(number))
+      == versions[versions.size - 1]
+  }
 }

@@ -28,3 +28,26 @@ test "each crossing comes out once, in the wave after its own" (
 
   expect io.list_names("page").is_empty()
 }
+
+fn crossing_at(column: Int) -> Crossing {
+  Crossing { spot: Spot { layer: 1, column, row: 0 }, side: :left, pixels: Border.full() }
+}
+
+test "at the default memory, a long list goes to disk and all comes back" {
+  io.make_folders("page")
+  var list = WorkList.new("page", 64 << 20)
+  for column in 0..10_000 { list.push(crossing_at(column)) }
+  expect list.next_wave.buffer.size == 10_000 - 2 * 4096
+  for column in reverse 0..10_000 { expect list.pop() == crossing_at(column) }
+  expect list.pop() is none
+}
+
+test "a damaged work file is reported, and gives no crossing" (position: u16) {
+  io.make_folders("page")
+  var list = WorkList.new("page", 2 * memory_per_crossing)
+  for column in 0..2 { list.push(crossing_at(column)) }
+  var saved = list.next_wave.file.read_all()
+  saved[Int(position) % saved.size] ^= 1
+  list.next_wave.file.write_at(0, saved)
+  expect list.pop() fails Damaged { .. }
+}
