@@ -21,6 +21,7 @@ pub fn History.of(take file: io.File) -> History { History { file } }
 
 // Writes the records at `start`, makes them durable, and returns where they end.
 pub fn History.save(self, start: Size, records: [Record]) -> Size {
+  claim before io.File.write_at(_, _, written) { spells_all(written, records, start) }
   claim if succeeds { result >= start }
   claim if succeeds {
     any io.File.write_at(_, at, written) returned _ { at == start and at + written.size == result }
@@ -31,7 +32,11 @@ pub fn History.save(self, start: Size, records: [Record]) -> Size {
   }
 
   var out = List<u8>()
-  for record in records { out.append(encode(record, start + out.size)) }
+  for done, record in records {
+    invariant spells_all(out, records[..done], start)
+
+    out.append(encode(record, start + out.size))
+  }
 
   @file.write_at(start, out)
   @file.sync()
@@ -76,6 +81,20 @@ pub fn History.read_back(self, edit end: Size) -> Record {
 }
 
 fn History.record_before(self, end: Size) -> (Record, Size)? {
+  claim never uses files except [files.read]
+  claim every contents: List<u8> {
+    every record: Record {
+      every start in 0..end {
+        if succeeds
+            and io.holds(@file.name, contents)
+            and end <= contents.size
+            and spells(contents[start..end], record, start) {
+          result is some((found, at)) and found == record and at == start
+        }
+      }
+    }
+  }
+
   trailer = try @file.read_exact(try Size.of(end - trailer_size), trailer_size)
   length = Int(trailer.load_le32(0))
   if length > max_record_size { return none }
@@ -91,6 +110,18 @@ spec fn spells(sealed: [u8], record: Record, start: Size) -> Bool {
     and checksum.is_sealed(sealed, start)
     and bytes.spells(sealed[..length], record)
     and sealed.load_le32(length) == length
+}
+
+// Whether these bytes are all the records in order, so that each can be found from the end.
+spec fn spells_all(saved: [u8], records: [Record], start: Size) -> Bool {
+  record = records.last() else return saved.is_empty()
+  if saved.size < trailer_size { return false }
+
+  at = saved.size - trailer_size - little_endian(saved[saved.size - trailer_size..][..4])
+  0 <= at
+    and Size.of(start + at) is some(place)
+    and spells(saved[at..], record, place)
+    and spells_all(saved[..at], records[..records.size - 1], start)
 }
 
 fn encode(record: Record, start: Size) -> List<u8> {

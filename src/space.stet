@@ -78,11 +78,26 @@ fn Space.cached(edit self, number: Size) -> edit CachedBlock fails Damaged | io.
 
 // All the changed blocks go out together, since each write to the store waits for the disk.
 fn Space.empty_cache(edit self) {
+  claim if succeeds {
+    any Store.write(_, blocks) returned _ {
+      every _, cached in old @cache { blocks.has(cached.block) or not cached.is_changed }
+    }
+  }
+
   var changed = List<Block>()
+  spec var done = 0
   for _, cached in replace(edit @cache, Map()) {
+    invariant every entry in (old @cache).entry_list()[..done] {
+      changed.has(entry.value.block) or not entry.value.is_changed
+    }
+
+    spec done += 1
     if cached.is_changed { changed.push(cached.block) }
   }
 
+  spec unsorted = changed
+  prove every _, held in old @cache { unsorted.has(held.block) or not held.is_changed }
   changed.sort_by_int(block => block.number)
+  prove every block in unsorted { changed.has(block) }
   @store.write(changed)
 }
