@@ -120,10 +120,6 @@ pub simd fn Bitmap.paint(edit self, mask: Bitmap, color: Color) -> Int {
 
   var changed = 0
   for at in 0..word_count {
-    invariant every i in 0..word_count {
-      @words[i] == if i < at { painted(old @words[i], mask.words[i], color) } else { old @words[i] }
-    }
-
     invariant changed > 0 or (changed == 0 and self == old self)
 
     changed += paint_word(edit @words[at], mask.words[at], color)

@@ -32,11 +32,7 @@ pub fn History.save(self, start: Size, records: [Record]) -> Size {
   }
 
   var out = List<u8>()
-  for done, record in records {
-    invariant spells_all(out, records[..done], start)
-
-    out.append(encode(record, start + out.size))
-  }
+  for record in records { out.append(encode(record, start + out.size)) }
 
   @file.write_at(start, out)
   @file.sync()

@@ -166,10 +166,7 @@ proof fn tells_plain_tiles(ink: Bitmap, extent: Extent) {
   claim shows_only(ink, extent, :ink) == (ink == Bitmap.of(extent.patch()))
   claim not (shows_only(ink, extent, :paper) and shows_only(ink, extent, :ink))
 
-  if shows_only(ink, extent, :paper) {
-    prove not is_in(ink, 0, 0)
-    bitmap.same_pixels_are_equal(ink, Bitmap.empty())
-  }
+  if shows_only(ink, extent, :paper) { bitmap.same_pixels_are_equal(ink, Bitmap.empty()) }
 
   if shows_only(ink, extent, :ink) { bitmap.same_pixels_are_equal(ink, Bitmap.of(extent.patch())) }
 }

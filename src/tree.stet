@@ -47,7 +47,7 @@ pub proof fn tiles_have_entries_apart(tree: Tree, layout: Layout, a: Spot, b: Sp
 
   numbers_differ(layout, a, b)
   number_fits_depth(layout, a)
-  number_fits_depth(layout, b)
+  number_fits_depth(layout, b)  // So the numbers differ in a byte that their paths use.
   paths_stay_apart(tree, depth(layout), 0, tile_number(layout, a), tile_number(layout, b))
 }
 
@@ -74,8 +74,8 @@ proof fn paths_stay_apart(tree: Tree, levels: Int, level: Int, a: Int, b: Int) {
 
   decreases levels - level
 
-  prove prefix(a, level + 1) == prefix(a, level) / node_words by { cases level }
-  prove prefix(b, level + 1) == prefix(b, level) / node_words by { cases level }
+  prove prefix(a, level + 1) == prefix(a, level) / node_words
+  prove prefix(b, level + 1) == prefix(b, level) / node_words
 
   if prefix(a, level + 1) != prefix(b, level + 1) {
     paths_stay_apart(tree, levels, level + 1, a, b)

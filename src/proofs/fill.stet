@@ -75,9 +75,6 @@ spec fn adds_exits(
 proof fn connects(job: Job, from: Pixel, to: Pixel) {
   require job.is_connected(from), from.touches(to), job.is_open(to)
   claim job.is_connected(to)
-
-  unfold job.is_connected(from)
-  unfold job.is_connected(to)
 }
 
 proof fn stays_sound(job: Job, visit: Visit, before: Picture, after: Picture) {
@@ -97,21 +94,8 @@ proof fn stays_sound(job: Job, visit: Visit, before: Picture, after: Picture) {
   }
 
   unfold visit.floods(before, after)
-  prove every pixel: Pixel { job.is_open(pixel) or not visit.is_open(before, pixel) }
   prove every region: Picture {
     if job.is_enclosed_by(region) { visit.is_enclosed_by(before, region) }
-  } by {
-    prove every seed: Pixel {
-      if visit.is_seed(seed) and job.is_open(seed) { region.has(seed) }
-    } by {
-      unfold job.is_connected(seed)
-    }
-  }
-
-  prove every pixel: Pixel {
-    if differs(before, after, pixel) { job.is_connected(pixel) }
-  } by {
-    unfold job.is_connected(pixel)
   }
 }
 
@@ -234,10 +218,7 @@ proof fn advances(
   prove every crossing: Crossing {
     if pending.has(crossing) { job.is_earned(after, crossing) }
   } by {
-    if rest.has(crossing) {
-      unfold job.is_earned(before, crossing)
-      unfold job.is_earned(after, crossing)
-    } else {
+    if not rest.has(crossing) {
       earns_an_exit(job, visit.spot, exits, before, after, crossing)
     }
   }
@@ -247,18 +228,12 @@ proof fn advances(
       if job.is_frontier(after, from, to) { is_awaited(pending, to) }
     }
   } by {
-    if job.has_changed(before, from) {
-      prove job.is_frontier(before, from, to) and is_awaited(rest, to)
-    } else {
-      prove from.spot == visit.spot and to.spot != visit.spot by {
-        unfold visit.floods(before, after)
-      }
-
+    if not job.has_changed(before, from) {
+      // The flood left nothing out of its own tile, so what remains is across a border.
+      prove from.spot == visit.spot and to.spot != visit.spot
       finds_an_exit(job, exits, before, after, rest, pending, from, to)
     }
   }
-
-  unfold job.is_underway(after, pending)
 }
 
 proof fn begins(job: Job, visit: Visit, after: Picture, pending: [Crossing]) {
@@ -266,11 +241,6 @@ proof fn begins(job: Job, visit: Visit, after: Picture, pending: [Crossing]) {
   require every pixel: Pixel { visit.is_seed(pixel) == (pixel == job.start) }
   require adds_exits([], pending, job.layout, visit.spot, visit.painted)
   claim job.is_underway(after, pending)
-
-  unfold job.is_connected(job.start)
-  prove job.may_leave_by(visit.painted, visit.spot, job.before, after) by {
-    unfold visit.floods(job.before, after)
-  }
 
   advances(job, visit, visit.painted, job.before, after, [], pending)
 }
@@ -294,13 +264,6 @@ proof fn skips(
     job.layout.has(crossing.spot)
   require tile.shows_only(now.ink(crossing.spot), job.layout.extent(crossing.spot), job.color)
   claim job.is_underway(now, rest)
-
-  prove every to: Pixel {
-    if to.spot == crossing.spot and job.is_open(to) { job.has_changed(now, to) }
-  }
-
-  unfold job.is_underway(now, was_pending)
-  unfold job.is_underway(now, rest)
 }
 
 // The shortcut for a plain tile is safe, since each crossing has a pixel that is on the page.
@@ -353,15 +316,12 @@ proof fn crosses(
   require adds_exits(rest, pending, job.layout, visit.spot, exits)
   claim job.is_underway(after, pending)
 
-  unfold job.is_underway(before, was_pending)
   prove job.is_earned(before, crossing)
-  unfold job.is_earned(before, crossing)
   prove every seed: Pixel {
     if visit.is_seed(seed) and job.is_open(seed) { job.is_connected(seed) }
   } by {
     if beyond(seed, crossing.side) is some(from) { connects(job, from, seed) }
   }
 
-  prove job.may_leave_by(exits, visit.spot, before, after) by { unfold visit.floods(before, after) }
   advances(job, visit, exits, before, after, rest, pending)
 }

@@ -117,8 +117,6 @@ proof fn floods_a_tile(
       }
     }
   }
-
-  unfold visit.floods(before, after)
 }
 
 proof fn encloses_a_tile(visit: Visit, open: Bitmap, before: Picture, region: Picture) {

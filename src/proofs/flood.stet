@@ -99,8 +99,6 @@ proof fn passes_less(set: Bitmap, open: Bitmap, at: WordIndex) {
     if is_subset(set, other) and is_closed(other, open) {
       is_passed(set.words[at], other, open, at)
     }
-  } by {
-    prove has_spread(other, open, at)
   }
 }
 
@@ -257,7 +255,6 @@ pub proof fn floods_an_open_tile(extent: Extent, seeds: Bitmap, seed_x: Int, see
   prove every other: Bitmap {
     if leaves_nothing_out(other, whole, seeds) { is_within(whole, other) }
   } by {
-    prove is_in(other, seed_x, seed_y)
     prove every y in 0..extent.height {
       every x in 0..extent.width { is_in(other, x, y) }
     } by {
@@ -283,7 +280,6 @@ proof fn walks_to(
   if x != to_x or y != to_y {
     next_x = x + (to_x - x).sign()
     next_y = if x == to_x { y + (to_y - y).sign() } else { y }
-    prove is_in(Bitmap.of(extent.patch()), next_x, next_y) and touches(set, next_x, next_y)
     walks_to(extent, seeds, set, next_x, next_y, to_x, to_y)
   }
 }
