@@ -158,12 +158,20 @@ table Change     | arguments: Str {
   fill           | "page fill 0 0"
   fill_in_parts  | "page --memory 0 fill 0 0"
   erase_in_parts | "page --memory 0 draw rect 0 0 590 290 --erase"
-  grid_in_parts  | "page --memory 0 draw grid 300 230 tone"
 }
 
 test "whatever fails, a change is made completely or not at all" with scenarios {
   set_time_limit(120s)
   with_drawing(() => check_all_or_nothing(each(Change.all).arguments, reads: reads))
+}
+
+// It crosses a border, so a tile is saved while the grid's file is still being read.
+test "whatever fails, a grid is drawn completely or not at all" with scenarios {
+  set_time_limit(120s)
+  with_drawing(() => {
+    write_file("dash", "####\n")
+    check_all_or_nothing("page --memory 0 draw grid 254 205 dash", reads: reads)
+  })
 }
 
 test "whatever fails, an undo is made completely or not at all" with scenarios {

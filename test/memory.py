@@ -44,4 +44,4 @@ os.link("work", "wide/canvas.work")
 assert run("wide", "fill", SIDE // 2, SIDE // 2) == f"{SIDE * SIDE} pixels changed\n"
 written = os.path.getsize("work")
 assert written > 0, "the work list never went to disk"
-assert written < 1_000_000, f"the work list took {written} bytes, which is more than a ring of tiles"
+assert written < 1_000_000, f"the work list took {written} bytes, more than a ring of tiles"
