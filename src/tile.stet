@@ -144,7 +144,9 @@ pub spec fn Coded.is_smallest_for(self, ink: Bitmap, extent: Extent) -> Bool {
   if shows_only(ink, extent, :paper) { return @form is :blank and @bytes.size == 0 }
   if shows_only(ink, extent, :ink) { return @form is :solid and @bytes.size == 0 }
   if runs.code_of(ink).size < raw_size { return @form is :runs and @bytes == runs.code_of(ink) }
-  @form is :raw and @bytes.size == raw_size
+  @form is :raw
+    and @bytes.size == raw_size
+    and every at, word in ink.words { @bytes.load_le64(at * 8) == word }
 }
 
 pub fn Tile.encode(self, extent: Extent) -> Coded {
@@ -179,6 +181,11 @@ fn encode_bitmap(ink: Bitmap, extent: Extent) -> Coded {
   claim if result.form is :runs | :raw { result.decode() == Tile.drawn(ink) }
   claim if result.form is :runs {
     result.bytes == runs.code_of(ink) and result.bytes.size < raw_size
+  }
+
+  claim if result.form is :raw {
+    result.bytes.size == raw_size
+      and every at, word in ink.words { result.bytes.load_le64(at * 8) == word }
   }
 
   if ink.is_empty() { return Coded { form: :blank } }
