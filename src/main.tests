@@ -67,6 +67,14 @@ test "a screen tone as wide as the page reads back, and is saved raw" with scena
   })
 }
 
+test "a grid as wide as the page may have a byte-order mark and CR LF" with scenarios {
+  with_page(() => {
+    write_file("grid", "\u{feff}{"#".repeat(600)}\r\n")
+    expect run_command("page draw grid 0 0 grid")
+      == CommandResult { stdout: "600 pixels changed\n" }
+  })
+}
+
 test "a grid that goes wrong partway leaves nothing behind" with scenarios {
   with_page(() => {
     _ = output_of("draw rect 0 0 9 9")
