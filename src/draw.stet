@@ -65,8 +65,8 @@ pub fn grid(edit canvas: Canvas, pen: Pen, corner: Point, file: io.File) {
   outside = Outside.page(layout.width, layout.height)
   var line_number = 0
 
-  // The limit on a line has room for a byte-order mark and a CR.
-  file.each_line(layout.width + 4, row => {
+  // The limit on a line has room for a byte-order mark and a CR LF.
+  file.each_line(layout.width + 5, row => {
     y = corner.y + line_number
     line_number += 1
     if row.is_empty() { return }
