@@ -45,3 +45,11 @@ assert run("wide", "fill", SIDE // 2, SIDE // 2) == f"{SIDE * SIDE} pixels chang
 written = os.path.getsize("work")
 assert written > 0, "the work list never went to disk"
 assert written < 1_000_000, f"the work list took {written} bytes, more than a ring of tiles"
+
+# One row of this page, as text, is larger than the memory that a command may take.
+LENGTH = 128_000_000
+run("long", "new", LENGTH, 1)
+run("long", "draw", "rect", LENGTH - 3, 0, 3, 1)
+with open("row", "w") as row:
+    run("long", "export", 0, 0, LENGTH, 1, stdout=row)
+assert run("long", "draw", "grid", 0, 0, "row", "--erase") == "3 pixels changed\n"
