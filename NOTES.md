@@ -27,8 +27,8 @@
 - A line has the same pixels whichever end it's drawn from. Where it passes midway between two
   pixels, it takes the one that is farther from its upper end.
 - A grid has to be an ordinary file, since a pipe from an export of the same page could hang.
-- A grid's rows may differ in length, and a `.` leaves its pixel alone. One row at a time is held
-  in memory, which is the one exception to rule 6.
+- A grid's rows may differ in length, and a `.` leaves its pixel alone. Its lines end with LF or
+  CR LF, and it may begin with a byte-order mark.
 - A tile at the page's edge is solid once its part of the page is all ink. Otherwise it's coded as a
   whole tile, with paper beyond the edge. If its runs take as many bytes as its pixels, it's raw.
 - A slot that a tile leaves is reused for another of about its size. Only undo shrinks the files.

@@ -3,11 +3,9 @@ import io
 import ./bitmap { Bitmap }
 import ./canvas { Canvas }
 import ./geometry { Color, Coordinate, Layer, Outside, Patch, Point, Rectangle, Spot, tile_side }
+import ./grid_file
 
 pub data Pen { layer: Layer, color: Color }
-
-// This line of a grid has a character other than # and .
-pub data BadGrid { line_number: Int }
 
 pub fn rectangle(edit canvas: Canvas, pen: Pen, area: Rectangle) {
   canvas.layout.check_rectangle(pen.layer, area)
@@ -62,22 +60,14 @@ pub fn grid(edit canvas: Canvas, pen: Pen, corner: Point, file: io.File) {
 
   layout = canvas.layout
   layout.check_point(pen.layer, corner)
-  outside = Outside.page(layout.width, layout.height)
-  var line_number = 0
+  grid_file.each_piece(file, piece => {
+    (x, y) = (corner.x + piece.column, corner.y + piece.row)
+    if y >= layout.height or x + piece.pixels.size > layout.width {
+      fail Outside.page(layout.width, layout.height)
+    }
 
-  // The limit on a line has room for a byte-order mark and a CR LF.
-  file.each_line(layout.width + 5, row => {
-    y = corner.y + line_number
-    line_number += 1
-    if row.is_empty() { return }
-    if not row.all(pixel => pixel is '#' | '.') { fail BadGrid { line_number } }
-    if y >= layout.height or corner.x + row.size > layout.width { fail outside }
-    grid_row(edit canvas, pen, Point { x: corner.x, y }, row)
-  }) catch io.Error(error) {
-    // The grid's file isn't the only one that can fail here.
-    if error.reason is :too_large and error.path == file.name { fail outside }
-    fail error
-  }
+    grid_row(edit canvas, pen, Point { x, y }, piece.pixels)
+  })
 }
 
 fn grid_row(edit canvas: Canvas, pen: Pen, start: Point, row: [u8]) {

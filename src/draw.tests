@@ -111,6 +111,9 @@ test "a stray character in a grid is refused, and its line is named" (
   stray = each("x", " ", "\r#", "\r\r", ".\u{feff}")
   text = "{before.text()}{stray}{after.pixels()}\n#"
   var named_line = 0
-  _ = draw_grid(text, Point { x: 0, y: 0 }) catch BadGrid(bad) { named_line = bad.line_number }
+  _ = draw_grid(text, Point { x: 0, y: 0 }) catch grid_file.BadGrid(bad) {
+    named_line = bad.line_number
+  }
+
   expect named_line == before.text().count("\n") + 1
 }

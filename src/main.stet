@@ -5,10 +5,11 @@ import cli
 import io
 import ./canvas { Canvas }
 import ./checksum { Damaged }
-import ./draw { BadGrid, Pen }
+import ./draw { Pen }
 import ./export
 import ./fill { fill }
 import ./geometry { Coordinate, Layer, Layout, Length, Outside, Point, Rectangle }
+import ./grid_file { BadGrid }
 import ./store { FolderProblem, Store }
 import ./work_list { WorkList }
 
