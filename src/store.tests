@@ -114,6 +114,17 @@ test "a power cut during an undo leaves the step undone or whole" {
   expect saved() == [1, 2, 0, 0] or saved() == [5, 2, 6, 0]
 }
 
+test "an undo that was seen not to have happened doesn't happen when the head is damaged" {
+  first_step()
+  second_step()
+  Disk.power_loss_after = 4  // This is between the two copies of the undo's first save.
+  expect undo() fails io.Error { .. }
+  Disk.restart(0)
+  expect saved() == [5, 2, 6, 0]
+  io.open_to_write("page/canvas.head").write_at(100, "?")
+  expect saved() == [5, 2, 6, 0]
+}
+
 test "undo and recovery work on a full disk" {
   first_step()
   second_step()
