@@ -46,7 +46,18 @@ pub fn Head.read(take file: io.File) -> Head {
 
 // Call this before the first `save`. The run that wrote the copy we read may have died before its
 // sync, and then a power cut during a write to the other copy could spoil them both.
-pub fn Head.confirm(self) { @write_copy(@state, @source) }
+pub fn Head.confirm(self) {
+  // Either copy is then enough to give the state that was read.
+  claim if succeeds {
+    Head.write_copy(_, _, 0) returned _ and Head.write_copy(_, _, 1) returned _
+  }
+
+  claim before Head.write_copy(_, written, number) {
+    written == @state and (number == @source or Head.write_copy(_, _, 1 - number) returned _)
+  }
+
+  @write_copy(@state, @source)
+}
 
 pub fn Head.save(edit self, state: State) {
   claim if succeeds { @state == state }

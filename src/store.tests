@@ -172,6 +172,30 @@ fn run_command(command: Command, take blocks: List<Block>, is_killed: Bool) {
   if not is_killed { store.finish_step() }
 }
 
+// Opens the page, and returns its number of steps and all its blocks.
+fn version() -> (Size, List<Block>) {
+  store = Store.open_to_read("page")
+  (store.steps(), List.filled_by(store.block_count, number => store.read(number)))
+}
+
+test "whatever a crash is seen to have left, it stays so if a copy of the head is lost" (
+  command: Command,
+) {
+  first_step()
+  second_step()
+  blocks = version().1
+  Disk.power_loss_after = each(0..24)
+  run_command(command, blocks, is_killed: false) catch _ {}
+
+  // Seed 1 tears a copy. A reader leaves that as it is, since it may have no permission to write.
+  (seed, is_opened_to_edit) = each((0, false), (0, true), (1, true))
+  Disk.restart(seed)
+  if is_opened_to_edit { _ = Store.open_to_edit("page") }
+  seen = version()
+  io.open_to_write("page/canvas.head").write_at(each(0, block_size), "????")
+  expect version() == seen
+}
+
 test "steps, undos, kills and power cuts in any order leave a whole version" (
   runs: List<(Command, Ending)>,
 ) {
@@ -203,10 +227,9 @@ test "steps, undos, kills and power cuts in any order leave a whole version" (
       run_command(command, blocks, is_killed: false)
     }
 
-    store = Store.open_to_read("page")
-    if is_done or store.steps() == if_done.size - 1 { versions = if_done }
-    expect store.steps() == versions.size - 1
-    expect List.filled_by(store.block_count, number => store.read(number))
-      == versions[versions.size - 1]
+    (steps, held) = version()
+    if is_done or steps == if_done.size - 1 { versions = if_done }
+    expect steps == versions.size - 1
+    expect held == versions[versions.size - 1]
   }
 }
