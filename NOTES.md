@@ -33,7 +33,7 @@
   whole tile, with paper beyond the edge. If its runs take as many bytes as its pixels, it's raw.
 - A slot that a tile leaves is reused for another of about its size. Only undo shrinks the files.
 - A change waits for all other commands on the page, and they wait for it. Exports run side by
-  side, and need no permission to write unless there is a step to reverse.
+  side, and need no permission to write unless a change or an undo was cut short.
 - A command that is killed or fails in its last moments may still have happened, and an undo that
   has begun is finished by the next command. `info` shows the number of steps, so look there before
   repeating an undo.

@@ -21,7 +21,8 @@ State is Bytes { is_saved = true }
 pub type Head {
   file: io.File,
   pub readonly state: State,
-  source: CopyNumber,  // the copy that the state was read from
+  source: CopyNumber,           // the copy that the state was read from
+  pub readonly is_split: Bool,  // whether the other copy is whole too, and has another state
 }
 
 type CopyNumber = Int where 0 <= it <= 1
@@ -35,28 +36,47 @@ pub fn create(path: Path, layout: Layout) {
 }
 
 pub fn Head.read(take file: io.File) -> Head {
-  for source in 0..2 {
-    block = file.read_exact(source * block_size, block_size) else continue
-    state = decode(block, source) else continue
-    return Head { file, state, source }
+  // Unless it's split, damage to either copy can't bring out a different state.
+  claim if succeeds { read_copy(_, 0) returned _ and read_copy(_, 1) called }
+  claim if succeeds and not result.is_split {
+    every read_copy(_, _) returned found { found is none or found == result.state }
   }
 
-  fail Damaged { file: file.name }
+  claim if succeeds {
+    any read_copy(_, number) returned found { number == result.source and found == result.state }
+  }
+
+  first = read_copy(file, 0)
+
+  // A bad sector under a copy that isn't needed is no worse than damage to it.
+  second = read_copy(file, 1) catch error {
+    if first is none { fail error } else { none }
+  }
+
+  state = (first else second) else fail Damaged { file: file.name }
+  Head { file, state, source: Int(first is none), is_split: (second else state) != state }
+}
+
+fn read_copy(file: io.File, number: CopyNumber) -> State? {
+  decode(try file.read_exact(number * block_size, block_size), number)
 }
 
 // Call this before the first `save`. The run that wrote the copy we read may have died before its
 // sync, and then a power cut during a write to the other copy could spoil them both.
-pub fn Head.confirm(self) {
+pub fn Head.confirm(edit self) {
   // Either copy is then enough to give the state that was read.
   claim if succeeds {
     Head.write_copy(_, _, 0) returned _ and Head.write_copy(_, _, 1) returned _
   }
 
   claim before Head.write_copy(_, written, number) {
-    written == @state and (number == @source or Head.write_copy(_, _, 1 - number) returned _)
+    written == old @state
+      and (number == old @source or Head.write_copy(_, _, 1 - number) returned _)
   }
 
   @write_copy(@state, @source)
+  @write_copy(@state, 1 - @source)
+  @is_split = false
 }
 
 pub fn Head.save(edit self, state: State) {
@@ -78,6 +98,7 @@ pub fn Head.save(edit self, state: State) {
   @write_copy(state, 1 - @source)
   @write_copy(state, @source)
   @state = state
+  @is_split = false
 }
 
 pub fn Head.unlock(self) { @file.unlock() }

@@ -32,8 +32,16 @@ test "a power cut leaves the old state or the new one, even if a copy was damage
   create("head", layout)
   if each(false, true) { damage(each(0, 1)) }
   io.sync("head")
-  Disk.power_loss_after = each(0..7)
+  Disk.power_loss_after = each(0..9)
   save(state_at(1)) catch _ {}
   Disk.restart(each(0..6))
   expect saved() == state_at(0) or saved() == state_at(1)
+}
+
+test "a second copy that can't be read does no harm while the first is whole" {
+  create("head", layout)
+  file = io.open("head")
+  Disk.failing_calls = [1]
+  expect Head.read(file).state == state_at(0)
+  expect Disk.failing_calls.is_empty()
 }

@@ -42,9 +42,10 @@ pub fn create(folder: Path, layout: Layout) {
   }
 }
 
-// Whether the head and the open store agree that no step is under way.
+// Whether the head's copies and the open store agree that no step is under way.
 spec fn Store.is_between_steps(self) -> Bool {
-  @head.state.history_end == @head.state.finished.history_size
+  not @head.is_split
+    and @head.state.history_end == @head.state.finished.history_size
     and @block_count == @head.state.finished.block_count
 }
 
@@ -75,7 +76,7 @@ pub fn Store.open_to_read(folder: Path) -> Store {
   claim if succeeds { result.is_between_steps() }
 
   store = Store.open(folder, is_read_only: true)
-  if not store.head.state.has_unfinished_step() { return store }
+  if not store.head.state.has_unfinished_step() and not store.head.is_split { return store }
 
   store.head.unlock()
   Store.open_to_edit(folder)

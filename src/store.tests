@@ -52,7 +52,7 @@ test "an unfinished step is reversed on opening, down to the last byte of each f
 
 test "a power cut at any point leaves the whole step or none of it" {
   first_step()
-  Disk.power_loss_after = each(0..26)
+  Disk.power_loss_after = each(0..28)
   second_step() catch _ {}
   Disk.restart(each(0..4))
   expect saved() == [1, 2, 0, 0] or saved() == [5, 2, 6, 0]
@@ -61,7 +61,7 @@ test "a power cut at any point leaves the whole step or none of it" {
 test "a power cut during recovery only puts it off" {
   first_step()
   second_step(is_finished: false)
-  Disk.power_loss_after = each(0..18)
+  Disk.power_loss_after = each(0..20)
   _ = Store.open_to_edit("page") catch _ {}
   Disk.restart(each(0..4))
   expect saved() == [1, 2, 0, 0]
@@ -108,7 +108,7 @@ test "undo goes back one step at a time, down to the last byte of each file" {
 test "a power cut during an undo leaves the step undone or whole" {
   first_step()
   second_step()
-  Disk.power_loss_after = each(0..18)
+  Disk.power_loss_after = each(0..20)
   _ = undo() catch _ { false }
   Disk.restart(each(0..4))
   expect saved() == [1, 2, 0, 0] or saved() == [5, 2, 6, 0]
@@ -117,7 +117,7 @@ test "a power cut during an undo leaves the step undone or whole" {
 test "an undo that was seen not to have happened doesn't happen when the head is damaged" {
   first_step()
   second_step()
-  Disk.power_loss_after = 4  // This is between the two copies of the undo's first save.
+  Disk.power_loss_after = 6  // This is between the two copies of the undo's first save.
   expect undo() fails io.Error { .. }
   Disk.restart(0)
   expect saved() == [5, 2, 6, 0]
@@ -147,7 +147,7 @@ test "damaged history stops an undo before it changes anything" {
 data Edit { block: u8, at: u16, byte: u8 }
 type Command = step(Edit, List<Edit>) | undo
 type Ending = finishes | is_killed | loses_power(after: Operations, seed: u8)
-type Operations = Int where 0 <= it <= 40
+type Operations = Int where 0 <= it <= 42
 
 fn edited(take blocks: List<Block>, change: Edit) -> (List<Block>, Size) {
   number = Int(change.block) % min(blocks.size + 1, 3)
@@ -184,7 +184,7 @@ test "whatever a crash is seen to have left, it stays so if a copy of the head i
   first_step()
   second_step()
   blocks = version().1
-  Disk.power_loss_after = each(0..24)
+  Disk.power_loss_after = each(0..26)
   run_command(command, blocks, is_killed: false) catch _ {}
 
   // Seed 1 tears a copy. A reader leaves that as it is, since it may have no permission to write.
