@@ -50,6 +50,15 @@ test "an unfinished step is reversed on opening, down to the last byte of each f
   expect Fs.files == before
 }
 
+test "a reader that had to reverse a step still lets other readers in" {
+  first_step()
+  second_step(is_finished: false)
+  reader = Store.open_to_read("page")
+  expect io.open("page/canvas.head").lock(wait: 0s, shared: true) succeeds
+  expect io.open_to_write("page/canvas.head").lock(wait: 0s) fails io.Error { reason: :busy, .. }
+  expect reader.steps() == 1
+}
+
 test "a power cut at any point leaves the whole step or none of it" {
   first_step()
   Disk.power_loss_after = each(0..28)
