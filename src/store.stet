@@ -75,6 +75,9 @@ pub fn Store.open_to_edit(folder: Path) -> Store {
 pub fn Store.open_to_read(folder: Path) -> Store {
   claim if succeeds { result.is_between_steps() }
 
+  // The lock that it keeps is a shared one, however it got there.
+  claim if succeeds { last io.File.lock(_, _, is_shared) returned _ and is_shared }
+
   store = Store.open(folder, is_read_only: true)
   if not store.head.state.has_unfinished_step() and not store.head.is_split { return store }
 
