@@ -52,6 +52,42 @@ spec fn Store.is_between_steps(self) -> Bool {
 // Waits for all other runs to close the store, and reverses any step that one left unfinished.
 pub fn Store.open_to_edit(folder: Path) -> Store {
   claim if succeeds { result.is_between_steps() }
+  claim before Store.recover(_, _) { has_sole_lock() }
+  claim never uses files except [files.read, open_head, io.File.lock, Store.recover]
+
+  head_file = open_head(folder, is_read_only: false)
+  head_file.lock()
+  Store.recover(folder, head_file)
+}
+
+// Shares the store with other readers, and writes nothing, unless a run was cut short.
+pub fn Store.open_to_read(folder: Path) -> Store {
+  claim if succeeds { result.is_between_steps() }
+  claim before Store.recover(_, _) { has_sole_lock() }
+
+  // The lock that it keeps is a shared one, however it got there.
+  claim if succeeds { last io.File.lock(_, _, is_shared) returned _ and is_shared }
+
+  loop {
+    shared_file = open_head(folder, is_read_only: true)
+    shared_file.lock(shared: true)
+    store = Store.open(folder, shared_file, is_read_only: true)
+    if not store.head.state.has_unfinished_step() and not store.head.is_split { return store }
+    store.head.unlock()
+
+    // Another reader may recover first and then read for a long time, so we soon look again.
+    head_file = open_head(folder, is_read_only: false)
+    head_file.lock(wait: 100ms) catch io.Error { reason: :busy, .. } { continue }
+    _ = Store.recover(folder, head_file)
+  }
+}
+
+spec fn has_sole_lock() -> Bool {
+  last io.File.lock(_, _, is_shared) returned _ and not is_shared
+}
+
+fn Store.recover(folder: Path, take head_file: io.File) -> Store {
+  claim if succeeds { result.is_between_steps() }
 
   // Recovery takes back no step that had finished, and has no other way to change the files.
   claim before Store.go_back_to(_, mark) {
@@ -61,7 +97,7 @@ pub fn Store.open_to_edit(folder: Path) -> Store {
   claim never uses files except [files.read, Store.open, Head.confirm, Store.go_back_to]
   claim before Head.save(_, _) { Head.confirm returned _ }
 
-  var store = Store.open(folder, is_read_only: false)
+  var store = Store.open(folder, head_file, is_read_only: false)
   store.head.confirm()
   finished = store.head.state.finished
   if store.head.state.has_unfinished_step() or store.history.file.size() > finished.history_size {
@@ -71,26 +107,14 @@ pub fn Store.open_to_edit(folder: Path) -> Store {
   store
 }
 
-// Shares the store with other readers, and writes nothing, unless a step has to be reversed.
-pub fn Store.open_to_read(folder: Path) -> Store {
-  claim if succeeds { result.is_between_steps() }
-
-  // The lock that it keeps is a shared one, however it got there.
-  claim if succeeds { last io.File.lock(_, _, is_shared) returned _ and is_shared }
-
-  store = Store.open(folder, is_read_only: true)
-  if not store.head.state.has_unfinished_step() and not store.head.is_split { return store }
-
-  store.head.unlock()
-  Store.open_to_edit(folder)
-}
-
-fn Store.open(folder: Path, is_read_only: Bool) -> Store {
-  head_file = open_file(head_path(folder), is_read_only) catch io.Error { reason: :missing, .. } {
+fn open_head(folder: Path, is_read_only: Bool) -> io.File {
+  open_file(head_path(folder), is_read_only) catch io.Error { reason: :missing, .. } {
     fail FolderProblem.no_page
   }
+}
 
-  head_file.lock(shared: is_read_only)
+// The head's file has been locked.
+fn Store.open(folder: Path, take head_file: io.File, is_read_only: Bool) -> Store {
   head = Head.read(head_file)
   block_count = head.state.finished.block_count
   history = History.of(open_file(history_path(folder), is_read_only))
