@@ -151,6 +151,13 @@ test "damaged history stops an undo before it changes anything" {
   expect saved() == [5, 2, 6, 0]
 }
 
+test "a history that has lost its last byte leaves the drawing readable" {
+  first_step()
+  file = io.open_to_write("page/canvas.history")
+  file.resize(file.size() - 1)
+  expect saved() == [1, 2, 0, 0]
+}
+
 // Each edit changes one byte and is written at once, so a step may overwrite a block many times.
 // Edits only reach one block past the end, since new blocks leave no gap.
 data Edit { block: u8, at: u16, byte: u8 }
