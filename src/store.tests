@@ -212,6 +212,46 @@ test "whatever a crash is seen to have left, it stays so if a copy of the head i
   expect version() == seen
 }
 
+type Harm = cut_off | flipped | zeroed | lengthened
+
+fn harm_history(harm: Harm, position: u16) {
+  file = io.open_to_write("page/canvas.history")
+  held = file.read_all()
+  at = Int(position) % held.size
+  match harm {
+    :cut_off => file.resize(at)
+    :flipped => file.write_at(at, [held[at] ^ 1])
+    :zeroed => file.write_at(at, List.filled(held.size - at, u8(0)))
+    :lengthened => file.write_at(held.size, held[at..])
+  }
+}
+
+test "any harm to the history costs only the undoing of old steps" (harm: Harm, position: u16) {
+  first_step()
+  second_step()
+  harm_history(harm, position)
+  expect saved() == [5, 2, 6, 0]
+
+  before = version()
+  run_command(:step(Edit { block: 1, at: 0, byte: 9 }, []), before.1, is_killed: false)
+  expect version().1[1].contents[0] == 9
+  expect undo()
+  expect version() == before
+
+  is_undone = undo() catch Damaged(_) { false }
+  expect saved() == if is_undone { [1, 2, 0, 0] } else { [5, 2, 6, 0] }
+}
+
+test "harm to the history never lets an unfinished step be seen" (harm: Harm, position: u16) {
+  first_step()
+  second_step(is_finished: false)
+  harm_history(harm, position)
+  for _ in 0..2 {
+    seen = saved() catch Damaged(_) { continue }
+    expect seen == [1, 2, 0, 0]
+  }
+}
+
 test "steps, undos, kills and power cuts in any order leave a whole version" (
   runs: List<(Command, Ending)>,
 ) {
