@@ -38,4 +38,5 @@
   has begun is finished by the next command. `info` shows the number of steps, so look there before
   repeating an undo.
 - Undo and recovery need no free space, unless the file system itself copies on write.
-- Damaged history stops an undo before it changes anything, and the drawing can still be used.
+- History that is damaged or cut short stops an undo before it changes anything. The drawing can
+  still be used, and new steps undone, unless the damage is in a step that has to be reversed.

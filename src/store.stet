@@ -119,7 +119,6 @@ fn Store.open(folder: Path, take head_file: io.File, is_read_only: Bool) -> Stor
   block_count = head.state.finished.block_count
   history = History.of(open_file(history_path(folder), is_read_only))
   tiles = open_file(tiles_path(folder), is_read_only)
-  if history.file.size() < head.state.history_end { fail Damaged { file: history.file.name } }
   if tiles.size() / block_size < block_count { fail Damaged { file: tiles.name } }
 
   Store { head, history, tiles, block_count }

@@ -92,10 +92,13 @@ test "a block that is damaged or cut off is reported" {
   expect saved() fails Damaged { file: "page/canvas.tiles" }
 }
 
-test "a history that is cut off is reported, even to a reader" {
+test "a history that is cut off is reported to an undo, and to a reader that has to recover" {
   first_step()
+  is_finished = each(true, false)
+  second_step(is_finished)
   io.open_to_write("page/canvas.history").resize(3)
-  expect saved() fails Damaged { file: "page/canvas.history" }
+  expect undo() fails Damaged { file: "page/canvas.history" }
+  if not is_finished { expect saved() fails Damaged { file: "page/canvas.history" } }
 }
 
 fn undo() -> Bool {
