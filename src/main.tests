@@ -1,6 +1,6 @@
 // These tests run the real main on a simulated machine.
 import server/scenarios {
-  CommandResult, check_all_or_nothing, check_concurrent, read_file_bytes, run_command,
+  CommandResult, check_all_or_nothing, check_concurrent, read_file_bytes, remove_file, run_command,
   set_disk_fault, start_command, write_file,
 }
 
@@ -241,5 +241,12 @@ test "a damaged byte is reported, or does no harm" (file: PageFile, position: u3
       expect result == CommandResult { exit_code: 3, stderr: "canvas: \"{path}\" is damaged\n" }
       return
     }
+  })
+}
+
+test "a page that has lost its head isn't said to be absent" with scenarios {
+  with_drawing(() => {
+    remove_file("page/canvas.head")
+    expect run_command("page info").exit_code == 3
   })
 }
