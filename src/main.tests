@@ -250,3 +250,20 @@ test "a page that has lost its head isn't said to be absent" with scenarios {
     expect run_command("page info").exit_code == 3
   })
 }
+
+test "whichever file is lost, every command names it and changes nothing" with scenarios {
+  with_drawing(() => {
+    paths = PageFile.all.map(file => "page/canvas.{file.name}")
+    lost = paths[each(0..3)]
+    remove_file(lost)
+    before = paths.map(path => read_file_bytes(path))
+
+    expect run_command("page new 5 5") == refusal("there is already a page in page")
+    for arguments in ["info", "export 0 0 1 1", "undo", "fill 0 0", "draw rect 0 0 1 1"] {
+      expect run_command("page {arguments}")
+        == CommandResult { exit_code: 3, stderr: "canvas: \"{lost}\": no such file or folder\n" }
+    }
+
+    expect paths.map(path => read_file_bytes(path)) == before
+  })
+}
