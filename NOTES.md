@@ -40,3 +40,5 @@
 - Undo and recovery need no free space, unless the file system itself copies on write.
 - History that is damaged or cut short stops an undo before it changes anything. The drawing can
   still be used, and new steps undone, unless the damage is in a step that has to be reversed.
+- A page that has lost a file is refused by every command. If that's the history, an empty
+  canvas.history in its place makes the drawing usable again.

@@ -30,13 +30,20 @@ fn history_path(folder: Path) -> Path { "{folder}/canvas.history" }
 
 fn tiles_path(folder: Path) -> Path { "{folder}/canvas.tiles" }
 
-pub fn create(folder: Path, layout: Layout) {
-  io.make_folders(folder)
+// Whether any of a page is there. Empty files may be left from a `create` that was killed.
+fn has_page(folder: Path) -> Bool {
   for path in [history_path(folder), tiles_path(folder)] {
-    // An empty one may be left from a run that was killed here.
-    if io.open_to_write(path).size() > 0 { fail FolderProblem.has_page }
+    if io.stat(path) is some(found) and found.size > 0 { return true }
   }
 
+  io.exists(head_path(folder))
+}
+
+pub fn create(folder: Path, layout: Layout) {
+  io.make_folders(folder)
+  if has_page(folder) { fail FolderProblem.has_page }
+
+  for path in [history_path(folder), tiles_path(folder)] { _ = io.open_to_write(path) }
   head.create(head_path(folder), layout) catch io.Error { reason: :exists, .. } {
     fail FolderProblem.has_page
   }
@@ -108,9 +115,8 @@ fn Store.recover(folder: Path, take head_file: io.File) -> Store {
 }
 
 fn open_head(folder: Path, is_read_only: Bool) -> io.File {
-  open_file(head_path(folder), is_read_only) catch io.Error { reason: :missing, .. } {
-    fail FolderProblem.no_page
-  }
+  if not has_page(folder) { fail FolderProblem.no_page }
+  open_file(head_path(folder), is_read_only)
 }
 
 // The head's file has been locked.

@@ -85,6 +85,12 @@ test "a page is never made over another, even one that has lost its head" {
   expect create("page", layout) fails FolderProblem.has_page
 }
 
+test "a blank page whose head is cut to nothing is damaged, and not absent" {
+  create("page", layout)
+  io.open_to_write("page/canvas.head").resize(0)
+  expect saved() fails Damaged { file: "page/canvas.head" }
+}
+
 test "a block that is damaged or cut off is reported" {
   first_step()
   file = io.open_to_write("page/canvas.tiles")
