@@ -7,6 +7,16 @@
   something. A script that counts its steps should look at the number of pixels that is printed.
 - **Should old steps ever be dropped?** The spec gives no limit, so all are kept, and the history
   only shrinks by `undo`. There is no redo.
+- **Must a page survive a disk that garbles the sector it's writing when the power fails?** We
+  suppose that each byte is left old or new. Otherwise the page may be reported as damaged for good.
+  Saving whole blocks in place of differences would mend the tiles, at 4 KB of history for each.
+- **Must files from different moments be told apart,** as in a copy that was made during a command,
+  or one file put back from a backup? We say no, and such a page can show a wrong drawing with no
+  error, despite rule 7. To tell, each block would need a version, which changes the files' format.
+- **Should a step's disk space be limited by how much it changes?** Today a block's difference is
+  saved each time that it leaves memory, so a fill that winds through more tiles than `--memory`
+  holds can leave a history many times the page's size. Saving each block once would need a list of
+  them on disk.
 
 ## Rules that must always hold
 1. A fill changes exactly the pixels that are connected to the one I picked, wherever the tile
