@@ -1,22 +1,9 @@
 # Notes
 
 ## Open questions
-- **Do pixels that touch only at a corner count as connected?** We say no, so that a thin diagonal
-  line holds a fill. The price is that an erasing fill doesn't follow such a line either.
-- **Is a command that changes no pixel a step to undo?** We say no, so `undo` always changes
-  something. A script that counts its steps should look at the number of pixels that is printed.
-- **Should old steps ever be dropped?** The spec gives no limit, so all are kept, and the history
-  only shrinks by `undo`. There is no redo.
-- **Must a page survive a disk that garbles the sector it's writing when the power fails?** We
-  suppose that each byte is left old or new. Otherwise the page may be reported as damaged for good.
-  Saving whole blocks in place of differences would mend the tiles, at 4 KB of history for each.
 - **Must files from different moments be told apart,** as in a copy that was made during a command,
   or one file put back from a backup? We say no, and such a page can show a wrong drawing with no
   error, despite rule 7. To tell, each block would need a version, which changes the files' format.
-- **Should a step's disk space be limited by how much it changes?** Today a block's difference is
-  saved each time that it leaves memory, so a fill that winds through more tiles than `--memory`
-  holds can leave a history many times the page's size. Saving each block once would need a list of
-  them on disk.
 
 ## Rules that must always hold
 1. A fill changes exactly the pixels that are connected to the one I picked, wherever the tile
@@ -33,6 +20,9 @@
 - A page's sides are at most 2,147,483,647 pixels, and it has at most 65,535 layers. Both are fixed
   when it's made.
 - A shape, a fill's pixel or an export that goes outside the page is refused, and not clipped.
+- Pixels that touch only at a corner aren't connected.
+- A command that changes no pixel is no step.
+- Every step is kept until it's undone, and there is no redo.
 - A fill looks only at its own layer. If its pixel already has the color, nothing changes.
 - A line has the same pixels whichever end it's drawn from. Where it passes midway between two
   pixels, it takes the one that is farther from its upper end.
@@ -47,6 +37,9 @@
 - A command that is killed or fails in its last moments may still have happened, and an undo that
   has begun is finished by the next command. `info` shows the number of steps, so look there before
   repeating an undo.
+- A disk that garbles a sector in a power cut may leave the page reported as damaged.
+- A step that keeps coming back to more tiles than `--memory` holds may be slow, and take much disk
+  space.
 - Undo and recovery need no free space, unless the file system itself copies on write.
 - History that is damaged or cut short stops an undo before it changes anything. The drawing can
   still be used, and new steps undone, unless the damage is in a step that has to be reversed.
