@@ -75,6 +75,14 @@ test "a grid as wide as the page may have a byte-order mark and CR LF" with scen
   })
 }
 
+test "a folder that is given as a grid is called a folder" with scenarios {
+  with_page(() => {
+    write_file("art/tone.txt", "#.#\n")
+    expect run_command("page draw grid 0 0 art")
+      == CommandResult { exit_code: 3, stderr: "canvas: \"art\": it's a folder\n" }
+  })
+}
+
 test "a grid that goes wrong partway leaves nothing behind" with scenarios {
   with_page(() => {
     _ = output_of("draw rect 0 0 9 9")
