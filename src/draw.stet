@@ -55,8 +55,11 @@ fn along(from: Coordinate, to: Coordinate, step: Coordinate, steps: Coordinate) 
 
 // Paints each # of a grid like those that are exported. A . leaves its pixel as it is.
 pub fn grid(edit canvas: Canvas, pen: Pen, corner: Point, file: io.File) {
+  kind = file.stat().kind
+  if kind is :folder { fail file.error(:is_folder) }
+
   // A pipe from an export of this page would wait for our lock, while we waited for the pipe.
-  if file.stat().kind is not :file { fail file.error(:not_file) }
+  if kind is not :file { fail file.error(:not_file) }
 
   layout = canvas.layout
   layout.check_point(pen.layer, corner)
