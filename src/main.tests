@@ -275,3 +275,42 @@ test "whichever file is lost, every command names it and changes nothing" with s
     expect paths.map(path => read_file_bytes(path)) == before
   })
 }
+
+// The first release wrote these pages of 600 by 600. Apart from the blank one, each has the steps
+// `draw rect 1 0 3 1` and `draw rect 6 0 4 1`. In one, `fill 0 0` was then killed.
+const old_pages = embed "old_pages/"
+
+type OldPage = blank | drawn | killed
+
+fn with_old_page(page: OldPage, scene: fn()) {
+  scenarios.run(main, autostart: false, () => {
+    for (path, contents) in old_pages {
+      if path.strip_prefix("{page.name}/") is some(name) { write_file("page/{name}", contents) }
+    }
+
+    scene()
+  })
+}
+
+fn top_row() -> Text { output_of("export 0 0 12 1") }
+
+test "a page of the first release opens, recovers, changes and undoes" with scenarios {
+  page = each(OldPage.all)
+  with_old_page(page, () => {
+    if each(false, true) {
+      _ = output_of("--memory 0 fill 0 0")
+      _ = output_of("draw line 0 0 599 599 --erase")
+      expect top_row() == ".###########\n"
+      for _ in 0..2 { _ = output_of("undo") }
+    }
+
+    if page != :blank {
+      expect top_row() == ".###..####..\n"
+      expect output_of("undo") == "undone, 1 step left\n"
+      expect top_row() == ".###........\n"
+      expect output_of("undo") == "undone, 0 steps left\n"
+    }
+
+    expect top_row() == "............\n"
+  })
+}
