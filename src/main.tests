@@ -314,3 +314,40 @@ test "a page of the first release opens, recovers, changes and undoes" with scen
     expect top_row() == "............\n"
   })
 }
+
+fn PageFile.contents(self, folder: Str = "page") -> List<u8> {
+  read_file_bytes("{folder}/canvas.{@name}") else panic("the page has all its files")
+}
+
+fn PageFile.put_back(self, contents: [u8]) { write_file("page/canvas.{@name}", contents) }
+
+fn page_files() -> List<List<u8>> { PageFile.all.map(file => file.contents()) }
+
+const mismatch = `"page/canvas.head" and "page/canvas.tiles" don't belong together`
+
+fn expect_all_refused(message: Str) {
+  before = page_files()
+  for arguments in ["info", "export 0 0 12 1", "undo", "fill 0 0", "draw rect 0 0 1 1"] {
+    expect run_command("page {arguments}")
+      == CommandResult { exit_code: 3, stderr: "canvas: {message}\n" }
+    expect page_files() == before
+  }
+}
+
+test "a head or tiles from before the last step are refused, until put right" with scenarios {
+  with_page(() => {
+    file = each(PageFile.head, PageFile.tiles)
+    _ = output_of("draw rect 1 0 3 1")
+    earlier = file.contents()
+    _ = output_of("draw rect 6 0 4 1")
+    right = file.contents()
+
+    file.put_back(earlier)
+    expect_all_refused(mismatch)
+
+    file.put_back(right)
+    expect top_row() == ".###..####..\n"
+    expect output_of("undo") == "undone, 1 step left\n"
+    expect top_row() == ".###........\n"
+  })
+}
