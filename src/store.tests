@@ -298,3 +298,97 @@ test "steps, undos, kills and power cuts in any order leave a whole version" (
     expect held == versions[versions.size - 1]
   }
 }
+
+// A copy of the page that was taken between two commands.
+data Backup { files: Map<Text, List<u8>>, version: (Size, List<Block>) }
+
+fn back_up() -> Backup { Backup { version: version(), files: Fs.files } }
+
+const first_release_page = embed "old_pages/drawn/"
+
+type Origin = new | first_release
+
+// Starts the page afresh, and returns backups from then and from after each command. A page of the
+// first release is given a step that stays, since its files can't be told apart without one.
+fn backups_of(origin: Origin, commands: [Command]) -> List<Backup> {
+  io.remove_tree("page")
+  var backups = List<Backup>()
+  if origin == :new {
+    create("page", layout)
+  } else {
+    io.make_folders("page")
+    for (name, contents) in first_release_page { io.save("page/{name}", contents) }
+    run_command(one_edit(1), version().1, is_killed: false)
+  }
+
+  backups.push(back_up())
+  for command in commands {
+    (steps, blocks) = version()
+    if origin == :first_release and command == :undo and steps == backups[0].version.0 { continue }
+    run_command(command, blocks, is_killed: false)
+    backups.push(back_up())
+  }
+
+  backups
+}
+
+fn one_edit(byte: u8) -> Command { :step(Edit { block: 0, at: 1000, byte }, []) }
+
+// Whether the page is refused as a mix of files. If so, it's refused to all, and left as it was.
+fn is_refused() -> Bool {
+  before = copy Fs.files
+  _ = version() catch error {
+    expect "{error}".contains("don't belong together")
+    expect undo() fails _
+    expect Fs.files == before
+    return true
+  }
+
+  false
+}
+
+test "a head or tiles from any other moment or page are refused" (
+  origins: (Origin, Origin),
+  theirs: List<Command>,
+  ours: List<Command>,
+) {
+  backups = backups_of(origins.0, theirs) + backups_of(origins.1, ours)
+  now = back_up()
+  for backup in backups {
+    for name in ["page/canvas.head", "page/canvas.tiles"] {
+      Fs.files[name] = backup.files[name]
+      is_same = backup.version == now.version and backup.files[name] == now.files[name]
+      expect is_refused() == not is_same
+      Fs.files[name] = now.files[name]
+    }
+  }
+
+  expect back_up() == now
+}
+
+// Cuts the power during a step or an undo, and puts back one file of a backup before anything else
+// opens the page. `check` is given the two versions that the page may rightly have.
+fn put_back_after_crash<E>(name: Str, check: fn([(Size, List<Block>)]) fails E) {
+  twice = Command.step(Edit { block: 0, at: 9, byte: 4 }, [Edit { block: 0, at: 99, byte: 5 }])
+  backups = backups_of(:new, [one_edit(1), one_edit(2), :undo, twice])
+  before = version()
+  is_undo = each(true, false)
+  change = Edit { block: 0, at: 1000, byte: 3 }
+  after = if is_undo { backups[1].version } else { (before.0 + 1, edited(before.1, change).0) }
+
+  Disk.power_loss_after = each(0..26)
+  run_command(if is_undo { :undo } else { :step(change, []) }, before.1, false) catch _ {}
+  Disk.restart(each(0..4))
+  crashed = copy Fs.files
+  for backup in backups {
+    Fs.files[name] = backup.files[name]
+    check([before, after])
+    Fs.files = crashed
+  }
+}
+
+test "a head or tiles that are put back just after a crash never give a wrong drawing" {
+  put_back_after_crash(each("page/canvas.head", "page/canvas.tiles"), versions => {
+    expect is_refused() or versions.has(version())
+  })
+}
