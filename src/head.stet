@@ -8,13 +8,35 @@ import ./checksum { Damaged }
 import ./difference { block_size }
 import ./geometry { Layout }
 
+// A random number that names one drawing of one page. A new page gets one, and so does each step.
+pub type Stamp = u64
+
+// What the first release wrote has no stamp.
+pub const unstamped: Stamp = 0
+
+pub fn new_stamp() -> Stamp {
+  claim result != unstamped
+
+  Random.bytes(8).load_le64(0) | (1 << 63)
+}
+
 // The page as it stands between two steps.
-pub data Mark { steps: Size = 0, history_size: Size = 0, block_count: Size = 0 }
+pub data Mark {
+  steps: Size = 0,
+  history_size: Size = 0,
+  block_count: Size = 0,  // This leaves out the label.
+  stamp: Stamp = unstamped,
+  label_place: Size? = none,  // how many blocks come before the label, if the tiles have one
+}
 
 // The history holds the finished steps, and then, up to `history_end`, the differences of a step
 // that has to be reversed unless it finishes. Anything after that was never acted on.
-pub data State { layout: Layout, finished: Mark = Mark {}, history_end: Size = 0 }
-  where finished.history_size <= history_end
+pub data State {
+  layout: Layout,
+  finished: Mark = Mark {},
+  history_end: Size = 0,
+  newest_stamp: Stamp = unstamped,  // the unfinished step's, or else the same as `finished` has
+} where finished.history_size <= history_end
 
 State is Bytes { is_saved = true }
 
@@ -29,9 +51,21 @@ type CopyNumber = Int where 0 <= it <= 1
 
 pub fn State.has_unfinished_step(self) -> Bool { @history_end > @finished.history_size }
 
+// A page of the first release gets its label from its next step, after the blocks that it has then.
+pub fn Mark.blocks_before_label(self) -> Size { @label_place else @block_count }
+
+// These are positions in the tiles file, in bytes.
+pub fn Mark.label_start(self) -> Int { @blocks_before_label() * block_size }
+
+pub fn Mark.block_start(self, number: Size) -> Int {
+  (number + Int(number >= @blocks_before_label())) * block_size
+}
+
+pub fn Mark.tiles_end(self) -> Int { (@block_count + Int(@label_place is not none)) * block_size }
+
 // Makes the file, which appears whole or not at all. It fails if there is one already.
-pub fn create(path: Path, layout: Layout) {
-  state = State { layout }
+pub fn create(path: Path, layout: Layout, stamp: Stamp) {
+  state = State { layout, finished: Mark { stamp, label_place: 0 }, newest_stamp: stamp }
   io.save_new(path, encode(state, 0) + encode(state, 1))
 }
 
@@ -100,6 +134,8 @@ pub fn Head.save(edit self, state: State) {
   @state = state
   @is_split = false
 }
+
+pub fn Head.name(self) -> Text { @file.name }
 
 pub fn Head.unlock(self) { @file.unlock() }
 

@@ -10,7 +10,7 @@ import ./export
 import ./fill { fill }
 import ./geometry { Coordinate, Layer, Layout, Length, Outside, Point, Rectangle }
 import ./grid_file { BadGrid }
-import ./store { FolderProblem, Store }
+import ./store { FolderProblem, Mismatch, Store }
 import ./work_list { WorkList }
 
 // Keeps a huge black-and-white drawing in the folder PAGE. Pixel 0 0 is at the top left.
@@ -150,6 +150,7 @@ fn main() -> u8 {
         io.report(refused, "canvas: line {bad.line_number} of the grid isn't all # and .")
       NothingToUndo(_) => io.report(refused, "canvas: there is nothing to undo")
       Damaged(damage) => io.report(file_trouble, "canvas: {damage}")
+      Mismatch(mismatch) => io.report(file_trouble, "canvas: {mismatch}")
       io.Error(error) => io.report(file_trouble, "canvas: {error}")
     }
   }

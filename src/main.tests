@@ -323,7 +323,7 @@ fn PageFile.put_back(self, contents: [u8]) { write_file("page/canvas.{@name}", c
 
 fn page_files() -> List<List<u8>> { PageFile.all.map(file => file.contents()) }
 
-const mismatch = `"page/canvas.head" and "page/canvas.tiles" don't belong together`
+const not_together = `"page/canvas.head" and "page/canvas.tiles" don't belong together`
 
 fn expect_all_refused(message: Str) {
   before = page_files()
@@ -343,7 +343,7 @@ test "a head or tiles from before the last step are refused, until put right" wi
     right = file.contents()
 
     file.put_back(earlier)
-    expect_all_refused(mismatch)
+    expect_all_refused(not_together)
 
     file.put_back(right)
     expect top_row() == ".###..####..\n"

@@ -3,12 +3,15 @@
 // Before a block is overwritten, the difference that reverses the write is saved in the history,
 // and the head says so. A step is finished by one more write to the head. Whoever opens the store
 // and finds an unfinished step reverses it, and undo just declares the last step unfinished.
+//
+// The file's label says which drawing it holds, so it's never used with the head of another.
 import io
 import ./checksum { Damaged }
 import ./difference { Difference, block_size }
 import ./geometry { Layout }
-import ./head { Head, Mark, State }
+import ./head { Head, Mark, Stamp, State, unstamped }
 import ./history { History, Record }
+import ./label
 
 pub const contents_size = block_size - checksum.size
 
@@ -24,27 +27,44 @@ pub type Store {
 // The folder has no page in it, or already has one.
 pub type FolderProblem = no_page | has_page
 
+// The head and the tiles are from different moments or pages. If no label was found where the head
+// has it, damage could be the cause too.
+pub data Mismatch { head: Text, tiles: Text, has_label: Bool }
+
+pub Mismatch is Shown {
+  fn text(self) -> LogLine {
+    tiles = quoted_line(@tiles)
+    if @has_label { return "{@head} and {tiles} don't belong together" }
+    "{@head} and {tiles} don't belong together, or {tiles} is damaged"
+  }
+}
+
 fn head_path(folder: Path) -> Path { "{folder}/canvas.head" }
 
 fn history_path(folder: Path) -> Path { "{folder}/canvas.history" }
 
 fn tiles_path(folder: Path) -> Path { "{folder}/canvas.tiles" }
 
-// Whether any of a page is there. Empty files may be left from a `create` that was killed.
+// Whether any of a page is there. A `create` that was killed may leave empty files, or a label.
 fn has_page(folder: Path) -> Bool {
-  for path in [history_path(folder), tiles_path(folder)] {
-    if io.stat(path) is some(found) and found.size > 0 { return true }
-  }
+  if io.exists(head_path(folder)) or size_of(history_path(folder)) > 0 { return true }
 
-  io.exists(head_path(folder))
+  size = size_of(tiles_path(folder))
+  if size != block_size { return size > 0 }
+  label.read(io.open(tiles_path(folder)), 0) == label.missing
 }
+
+fn size_of(path: Path) -> Int { io.stat(path)?.size else 0 }
 
 pub fn create(folder: Path, layout: Layout) {
   io.make_folders(folder)
+  _lock = io.lock("{folder}/")  // Else two runs could each make one of the head and the label.
   if has_page(folder) { fail FolderProblem.has_page }
 
-  for path in [history_path(folder), tiles_path(folder)] { _ = io.open_to_write(path) }
-  head.create(head_path(folder), layout) catch io.Error { reason: :exists, .. } {
+  stamp = head.new_stamp()
+  _ = io.open_to_write(history_path(folder))
+  io.save(tiles_path(folder), label.encode(stamp, stamp))
+  head.create(head_path(folder), layout, stamp) catch io.Error { reason: :exists, .. } {
     fail FolderProblem.has_page
   }
 }
@@ -122,12 +142,30 @@ fn open_head(folder: Path, is_read_only: Bool) -> io.File {
 // The head's file has been locked.
 fn Store.open(folder: Path, take head_file: io.File, is_read_only: Bool) -> Store {
   head = Head.read(head_file)
-  block_count = head.state.finished.block_count
   history = History.of(open_file(history_path(folder), is_read_only))
   tiles = open_file(tiles_path(folder), is_read_only)
-  if tiles.size() / block_size < block_count { fail Damaged { file: tiles.name } }
-
+  check_together(head, tiles)
+  block_count = head.state.finished.block_count
   Store { head, history, tiles, block_count }
+}
+
+// Fails unless these are the tiles that the head describes.
+fn check_together(head: Head, tiles: io.File) {
+  state = head.state
+  found = label.read(tiles, state.finished.label_start())
+  mismatch = Mismatch { head: head.name(), tiles: tiles.name, has_label: found != label.missing }
+  if not found.suits(state) { fail mismatch }
+
+  size = tiles.size()
+  if size < state.finished.tiles_end() { fail Damaged { file: tiles.name } }
+  if state.has_unfinished_step() { return }
+
+  if state.finished.stamp == unstamped {
+    // With no stamp to go by, only blocks that the head doesn't know of show a later step.
+    if size > state.finished.tiles_end() { fail mismatch }
+  } else if not found.is_whole() {
+    fail Damaged { file: tiles.name }
+  }
 }
 
 fn open_file(path: Path, is_read_only: Bool) -> io.File {
@@ -139,6 +177,8 @@ pub fn Store.layout(self) -> Layout { @head.state.layout }
 pub fn Store.steps(self) -> Size { @head.state.finished.steps }
 
 pub fn Store.damage(self) -> Damaged { Damaged { file: @tiles.name } }
+
+fn Store.start_of(self, number: Size) -> Int { @head.state.finished.block_start(number) }
 
 // A block that hasn't been added yet is all zeros.
 pub fn Store.read(self, number: Size) -> Block {
@@ -163,11 +203,11 @@ fn Store.read_sealed(self, number: Size) -> List<u8> {
   claim if succeeds { result.size == block_size }
   claim if succeeds {
     any io.File.read_exact(file, at, _) returned read {
-      file.name == @tiles.name and at == number * block_size and read == result
+      file.name == @tiles.name and at == @start_of(number) and read == result
     }
   }
 
-  @tiles.read_exact(number * block_size, block_size) else fail @damage()
+  @tiles.read_exact(@start_of(number), block_size) else fail @damage()
 }
 
 // Writes the blocks as part of the current step, which begins here if there is none. Each is listed
@@ -199,11 +239,12 @@ pub fn Store.write(edit self, blocks: [Block]) {
     every block in blocks { Store.overwrite(_, block) returned _ }
   }
 
-  claim never uses io.File.write_at except [History.save, Head.save, Store.overwrite]
+  claim never uses io.File.write_at except [History.save, Head.save, Store.relabel, Store.overwrite]
 
   if blocks.is_empty() { return }
 
   state = @head.state
+  stamp = if state.has_unfinished_step() { state.newest_stamp } else { head.new_stamp() }
   var records = List<Record>()
   if not state.has_unfinished_step() { records.push(:began(state.finished)) }
   for done, block in blocks {
@@ -217,7 +258,9 @@ pub fn Store.write(edit self, blocks: [Block]) {
     records.push(:overwrote(block.number, changes))
   }
 
-  @head.save(State { ..state, history_end: @history.save(state.history_end, records) })
+  history_end = @history.save(state.history_end, records)
+  @head.save(State { ..state, history_end, newest_stamp: stamp })
+  if not state.has_unfinished_step() { @relabel(stamp, state.finished.stamp) }
   for block in blocks { @overwrite(block) }
 }
 
@@ -235,7 +278,7 @@ spec fn has_reversal(records: [Record], block: Block) -> Bool {
 fn Store.overwrite(edit self, block: Block) {
   claim before io.File.write_at(file, at, written) {
     file.name == old @tiles.name
-      and at == block.number * block_size
+      and at == (old @head.state.finished).block_start(block.number)
       and written == checksum.sealed_form(block.contents, block.number)
   }
 
@@ -243,11 +286,17 @@ fn Store.overwrite(edit self, block: Block) {
   claim if succeeds { @block_count == max(old @block_count, block.number + 1) }
 
   if block.number > @block_count { panic("new blocks leave no gap") }
-  @tiles.write_at(block.number * block_size, block.sealed())
+  @tiles.write_at(@start_of(block.number), block.sealed())
   @block_count = max(@block_count, block.number + 1)
 }
 
 fn Block.sealed(self) -> List<u8> { checksum.seal(@contents, @number) }
+
+// Writes the label, and makes the whole of the tiles file durable.
+fn Store.relabel(self, newer: Stamp, older: Stamp) {
+  @tiles.write_at(@head.state.finished.label_start(), label.encode(newer, older))
+  @tiles.sync()
+}
 
 // Makes the current step last. If nothing was written, there is no step.
 pub fn Store.finish_step(edit self) {
@@ -266,11 +315,13 @@ pub fn Store.finish_step(edit self) {
   state = @head.state
   if not state.has_unfinished_step() { return }
 
-  @tiles.sync()
+  @relabel(state.newest_stamp, state.newest_stamp)
   finished = Mark {
     steps: state.finished.steps + 1,
     history_size: state.history_end,
     block_count: @block_count,
+    stamp: state.newest_stamp,
+    label_place: state.finished.blocks_before_label(),
   }
 
   @head.save(State { ..state, finished })
@@ -314,14 +365,27 @@ fn Store.go_back_to(edit self, mark: Mark) {
     last Head.save(_, saved) returned _ and saved.history_end == size and size == mark.history_size
   }
 
-  claim never uses files except [Head.save, Store.restore_tiles, History.cut]
+  claim never uses files except [
+    label.read,
+    Head.save,
+    Store.relabel,
+    Store.restore_tiles,
+    History.cut,
+  ]
   claim if succeeds { Store.restore_tiles returned _ }
   claim if succeeds { @head.state.finished == mark and @is_between_steps() }
 
   @head.save(State { ..@head.state, finished: mark })
+
+  // If a page of the first release has no label yet, adding one could need free space.
+  if label.read(@tiles, mark.label_start()) != label.missing {
+    @relabel(@head.state.newest_stamp, mark.stamp)
+  }
+
   @restore_tiles(@head.state.history_end, mark)
+  if mark.stamp != unstamped { @relabel(mark.stamp, mark.stamp) }
   @block_count = mark.block_count
-  @head.save(State { ..@head.state, history_end: mark.history_size })
+  @head.save(State { ..@head.state, history_end: mark.history_size, newest_stamp: mark.stamp })
   @history.cut(mark.history_size)
 }
 
@@ -353,7 +417,7 @@ fn Store.restore_tiles(self, history_end: Size, mark: Mark) {
   // Then the blocks that were added are cut off, and the sync comes last.
   claim before Store.restore_block(_, _, _) { io.File.resize never called }
   claim before io.File.resize(file, size) {
-    file.name == @tiles.name and size == mark.block_count * block_size and io.File.sync never called
+    file.name == @tiles.name and size == mark.tiles_end() and io.File.sync never called
   }
 
   claim before io.File.sync(file) { file.name == @tiles.name and io.File.resize returned _ }
@@ -366,7 +430,7 @@ fn Store.restore_tiles(self, history_end: Size, mark: Mark) {
     @restore_block(number, changes)
   }
 
-  @tiles.resize(mark.block_count * block_size)
+  @tiles.resize(mark.tiles_end())
   @tiles.sync()
 }
 
@@ -374,7 +438,7 @@ fn Store.restore_tiles(self, history_end: Size, mark: Mark) {
 fn Store.restore_block(self, number: Size, changes: Difference) {
   claim before io.File.write_at(file, at, written) {
     file.name == @tiles.name
-      and at == number * block_size
+      and at == @start_of(number)
       and any Store.read_sealed(_, asked) returned held {
         asked == number and changes.turns(held, written)
       }
@@ -384,5 +448,5 @@ fn Store.restore_block(self, number: Size, changes: Difference) {
 
   var sealed = @read_sealed(number)
   changes.restore(edit sealed)
-  @tiles.write_at(number * block_size, sealed)
+  @tiles.write_at(@start_of(number), sealed)
 }

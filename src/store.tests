@@ -61,7 +61,7 @@ test "a reader that had to reverse a step still lets other readers in" {
 
 test "a power cut at any point leaves the whole step or none of it" {
   first_step()
-  Disk.power_loss_after = each(0..28)
+  Disk.power_loss_after = each(0..32)
   second_step() catch _ {}
   Disk.restart(each(0..4))
   expect saved() == [1, 2, 0, 0] or saved() == [5, 2, 6, 0]
@@ -70,7 +70,7 @@ test "a power cut at any point leaves the whole step or none of it" {
 test "a power cut during recovery only puts it off" {
   first_step()
   second_step(is_finished: false)
-  Disk.power_loss_after = each(0..20)
+  Disk.power_loss_after = each(0..24)
   _ = Store.open_to_edit("page") catch _ {}
   Disk.restart(each(0..4))
   expect saved() == [1, 2, 0, 0]
@@ -126,7 +126,7 @@ test "undo goes back one step at a time, down to the last byte of each file" {
 test "a power cut during an undo leaves the step undone or whole" {
   first_step()
   second_step()
-  Disk.power_loss_after = each(0..20)
+  Disk.power_loss_after = each(0..24)
   _ = undo() catch _ { false }
   Disk.restart(each(0..4))
   expect saved() == [1, 2, 0, 0] or saved() == [5, 2, 6, 0]
@@ -172,7 +172,7 @@ test "a history that has lost its last byte leaves the drawing readable" {
 data Edit { block: u8, at: u16, byte: u8 }
 type Command = step(Edit, List<Edit>) | undo
 type Ending = finishes | is_killed | loses_power(after: Operations, seed: u8)
-type Operations = Int where 0 <= it <= 42
+type Operations = Int where 0 <= it <= 46
 
 fn edited(take blocks: List<Block>, change: Edit) -> (List<Block>, Size) {
   number = Int(change.block) % min(blocks.size + 1, 3)
@@ -209,7 +209,7 @@ test "whatever a crash is seen to have left, it stays so if a copy of the head i
   first_step()
   second_step()
   blocks = version().1
-  Disk.power_loss_after = each(0..26)
+  Disk.power_loss_after = each(0..30)
   run_command(command, blocks, is_killed: false) catch _ {}
 
   // Seed 1 tears a copy. A reader leaves that as it is, since it may have no permission to write.
@@ -334,11 +334,18 @@ fn backups_of(origin: Origin, commands: [Command]) -> List<Backup> {
 
 fn one_edit(byte: u8) -> Command { :step(Edit { block: 0, at: 1000, byte }, []) }
 
+// A label that a power cut tore, and whose other half has the head's stamp, looks just like damage.
+fn is_only_torn() -> Bool {
+  mark = Head.read(io.open("page/canvas.head")).state.finished
+  found = label.read(io.open("page/canvas.tiles"), mark.label_start())
+  not found.is_whole() and (found.newer else found.older) == mark.stamp
+}
+
 // Whether the page is refused as a mix of files. If so, it's refused to all, and left as it was.
 fn is_refused() -> Bool {
   before = copy Fs.files
   _ = version() catch error {
-    expect "{error}".contains("don't belong together")
+    expect "{error}".contains(if is_only_torn() { "is damaged" } else { "don't belong together" })
     expect undo() fails _
     expect Fs.files == before
     return true

@@ -1,0 +1,49 @@
+// One block of the tiles file, its label, says which drawing the other blocks hold. So one read
+// tells whether that file and the head belong together.
+//
+// The label has two halves, and between steps both have the drawing's stamp. While a step is made
+// or reversed, `newer` has that step's stamp, and `older` has the one before. Each write changes
+// just one half, so the other outlasts a power cut.
+import io
+import ./checksum
+import ./difference { block_size }
+import ./head { Stamp, State, unstamped }
+
+const half_size = block_size / 2
+
+// A half is none if it's missing, torn or damaged.
+pub data Label { newer: Stamp?, older: Stamp? }
+
+pub const missing = Label { newer: none, older: none }
+
+pub fn Label.is_whole(self) -> Bool { @newer is not none and @older is not none }
+
+// Whether all that can be read of it names the head's drawing, or the head's unfinished step.
+pub fn Label.suits(self, state: State) -> Bool {
+  if self == missing { return state.finished.stamp == unstamped }
+  half_suits(@newer, state) and half_suits(@older, state)
+}
+
+fn half_suits(half: Stamp?, state: State) -> Bool {
+  stamp = half else return true
+  stamp == state.finished.stamp or (state.has_unfinished_step() and stamp == state.newest_stamp)
+}
+
+pub fn read(tiles: io.File, at: Int) -> Label {
+  decode(tiles.read_exact(at, block_size) else return missing)
+}
+
+pub fn encode(newer: Stamp, older: Stamp) -> List<u8> { encode_half(newer) + encode_half(older) }
+
+fn decode(block: [u8]) -> Label {
+  Label { newer: decode_half(block[..half_size]), older: decode_half(block[half_size..]) }
+}
+
+fn encode_half(stamp: Stamp) -> List<u8> {
+  var contents = List<u8>()
+  contents.put_le64(stamp)
+  contents.grow_to(half_size - checksum.size, 0)
+  checksum.seal(contents, 0)
+}
+
+fn decode_half(half: [u8]) -> Stamp? { (try checksum.unseal(half, 0)).le64(0) }
