@@ -324,6 +324,7 @@ fn PageFile.put_back(self, contents: [u8]) { write_file("page/canvas.{@name}", c
 fn page_files() -> List<List<u8>> { PageFile.all.map(file => file.contents()) }
 
 const not_together = `"page/canvas.head" and "page/canvas.tiles" don't belong together`
+const not_together_or_damaged = "{not_together}, or \"page/canvas.tiles\" is damaged"
 
 fn expect_all_refused(message: Str) {
   before = page_files()
@@ -349,5 +350,64 @@ test "a head or tiles from before the last step are refused, until put right" wi
     expect top_row() == ".###..####..\n"
     expect output_of("undo") == "undone, 1 step left\n"
     expect top_row() == ".###........\n"
+  })
+}
+
+test "empty tiles are refused, as another moment's or as damaged" with scenarios {
+  with_drawing(() => {
+    PageFile.tiles.put_back([])
+    expect_all_refused(not_together_or_damaged)
+  })
+}
+
+test "damage to either half of the label is reported as damage" with scenarios {
+  with_drawing(() => {
+    var tiles = PageFile.tiles.contents()
+    tiles[each(0, 100, 2048, 4095)] ^= 1
+    PageFile.tiles.put_back(tiles)
+    expect_all_refused(`"page/canvas.tiles" is damaged`)
+  })
+}
+
+test "a copy of the whole folder is a page of its own" with scenarios {
+  with_page(() => {
+    _ = output_of("draw rect 1 0 3 1")
+    for file in PageFile.all { write_file("copy/canvas.{file.name}", file.contents()) }
+    _ = output_of("draw rect 6 0 4 1")
+    expect run_command("copy draw rect 7 0 4 1").stdout == "4 pixels changed\n"
+
+    file = each(PageFile.head, PageFile.tiles)
+    file.put_back(file.contents("copy"))
+    expect_all_refused(not_together)
+
+    expect run_command("copy export 0 0 12 1").stdout == ".###...####.\n"
+    expect run_command("copy undo").stdout == "undone, 1 step left\n"
+    expect run_command("copy undo").stdout == "undone, 0 steps left\n"
+  })
+}
+
+test "two runs that make the same page at once leave one whole page" with scenarios {
+  scenarios.run(main, autostart: false, () => {
+    check_concurrent("page new 600 300", "page new 5 5", reads: ["page info"])
+  })
+}
+
+test "whatever fails, an old page gets or loses its label with the whole step" with scenarios {
+  set_time_limit(120s)
+  with_old_page(each(OldPage.blank, OldPage.drawn), () => {
+    is_undo = each(false, true)
+    if is_undo { _ = output_of("fill 0 0") }
+    command = if is_undo { "page undo" } else { "page fill 0 0" }
+    check_all_or_nothing(command, reads: ["page export 0 0 12 1", "page info"])
+  })
+}
+
+test "an old page's files from before and after its next step don't go together" with scenarios {
+  with_old_page(each(OldPage.blank, OldPage.drawn), () => {
+    file = each(PageFile.head, PageFile.tiles)
+    earlier = file.contents()
+    _ = output_of("fill 0 0")
+    file.put_back(earlier)
+    expect_all_refused(if file == :head { not_together } else { not_together_or_damaged })
   })
 }

@@ -306,6 +306,11 @@ fn back_up() -> Backup { Backup { version: version(), files: Fs.files } }
 
 const first_release_page = embed "old_pages/drawn/"
 
+fn copy_first_release_page() {
+  io.make_folders("page")
+  for (name, contents) in first_release_page { io.save("page/{name}", contents) }
+}
+
 type Origin = new | first_release
 
 // Starts the page afresh, and returns backups from then and from after each command. A page of the
@@ -316,8 +321,7 @@ fn backups_of(origin: Origin, commands: [Command]) -> List<Backup> {
   if origin == :new {
     create("page", layout)
   } else {
-    io.make_folders("page")
-    for (name, contents) in first_release_page { io.save("page/{name}", contents) }
+    copy_first_release_page()
     run_command(one_edit(1), version().1, is_killed: false)
   }
 
@@ -398,4 +402,38 @@ test "a head or tiles that are put back just after a crash never give a wrong dr
   put_back_after_crash(each("page/canvas.head", "page/canvas.tiles"), versions => {
     expect is_refused() or versions.has(version())
   })
+}
+
+test "a page of the first release recovers on a disk that had no room for its label" {
+  copy_first_release_page()
+  before = version()
+  Fs.free_bytes = each(200, 3000)
+  expect run_command(one_edit(1), before.1, is_killed: false) fails io.Error { reason: :full, .. }
+  expect Head.read(io.open("page/canvas.head")).state.has_unfinished_step()
+  expect version() == before
+}
+
+fn reads_to_open() -> Int {
+  earlier = Disk.read_at.calls.size
+  _ = Store.open_to_read("page")
+  Disk.read_at.calls.size - earlier
+}
+
+test "opening a page takes no more reads when it has more blocks and steps" {
+  first_step()
+  at_first = reads_to_open()
+  for number in 2..50 {
+    var store = Store.open_to_edit("page")
+    store.write([block_of(number, 7)])
+    store.finish_step()
+  }
+
+  expect reads_to_open() == at_first and at_first > 0
+}
+
+test "opening a page to edit leaves every byte as it was, whichever release wrote it" {
+  if each(Origin.all) == :new { first_step() } else { copy_first_release_page() }
+  before = copy Fs.files
+  _ = Store.open_to_edit("page")
+  expect Fs.files == before
 }
