@@ -43,9 +43,13 @@ State is Bytes { is_saved = true }
 pub type Head {
   file: io.File,
   pub readonly state: State,
+  contents: List<u8>,           // the state's bytes, just as the file has them
   source: CopyNumber,           // the copy that the state was read from
   pub readonly is_split: Bool,  // whether the other copy is whole too, and has another state
 }
+  claim parse(@contents) == @state
+
+data WholeCopy { state: State, contents: List<u8> }
 
 type CopyNumber = Int where 0 <= it <= 1
 
@@ -66,18 +70,21 @@ pub fn Mark.tiles_end(self) -> Int { (@block_count + Int(@label_place is not non
 // Makes the file, which appears whole or not at all. It fails if there is one already.
 pub fn create(path: Path, layout: Layout, stamp: Stamp) {
   state = State { layout, finished: Mark { stamp, label_place: 0 }, newest_stamp: stamp }
-  io.save_new(path, encode(state, 0) + encode(state, 1))
+  contents = encode(state)
+  io.save_new(path, checksum.seal(contents, 0) + checksum.seal(contents, 1))
 }
 
 pub fn Head.read(take file: io.File) -> Head {
   // Unless it's split, damage to either copy can't bring out a different state.
   claim if succeeds { read_copy(_, 0) returned _ and read_copy(_, 1) called }
   claim if succeeds and not result.is_split {
-    every read_copy(_, _) returned found { found is none or found == result.state }
+    every read_copy(_, _) returned found { found is none or found?.state == result.state }
   }
 
   claim if succeeds {
-    any read_copy(_, number) returned found { number == result.source and found == result.state }
+    any read_copy(_, number) returned found {
+      number == result.source and found?.contents == result.contents
+    }
   }
 
   first = read_copy(file, 0)
@@ -87,16 +94,21 @@ pub fn Head.read(take file: io.File) -> Head {
     if first is none { fail error } else { none }
   }
 
-  state = (first else second) else fail Damaged { file: file.name }
-  Head { file, state, source: Int(first is none), is_split: (second else state) != state }
+  source = Int(first is none)
+  is_split = first is some(one) and second is some(other) and one.state != other.state
+  WholeCopy { state, contents } = (first else second) else fail Damaged { file: file.name }
+  Head { file, state, contents, source, is_split }
 }
 
-fn read_copy(file: io.File, number: CopyNumber) -> State? {
+fn read_copy(file: io.File, number: CopyNumber) -> WholeCopy? {
   decode(try file.read_exact(number * block_size, block_size), number)
 }
 
 // Call this before the first `save`. The run that wrote the copy we read may have died before its
 // sync, and then a power cut during a write to the other copy could spoil them both.
+//
+// That copy may be the only whole one, so it gets the very bytes that it has, which no tear can
+// spoil. Encoding the state again wouldn't give those, if an earlier release wrote it.
 pub fn Head.confirm(edit self) {
   // Either copy is then enough to give the state that was read.
   claim if succeeds {
@@ -104,12 +116,13 @@ pub fn Head.confirm(edit self) {
   }
 
   claim before Head.write_copy(_, written, number) {
-    written == old @state
+    written == old @contents
+      and parse(written) == old @state
       and (number == old @source or Head.write_copy(_, _, 1 - number) returned _)
   }
 
-  @write_copy(@state, @source)
-  @write_copy(@state, 1 - @source)
+  @write_copy(@contents, @source)
+  @write_copy(@contents, 1 - @source)
   @is_split = false
 }
 
@@ -122,16 +135,19 @@ pub fn Head.save(edit self, state: State) {
 
   // The copy that was read isn't touched until the other is on disk, and both get the new state.
   claim before Head.write_copy(_, written, number) {
-    written == state and (number != old @source or Head.write_copy(_, _, 1 - number) returned _)
+    spells(written, state)
+      and (number != old @source or Head.write_copy(_, _, 1 - number) returned _)
   }
 
   claim if succeeds {
     Head.write_copy(_, _, 0) returned _ and Head.write_copy(_, _, 1) returned _
   }
 
-  @write_copy(state, 1 - @source)
-  @write_copy(state, @source)
+  contents = encode(state)
+  @write_copy(contents, 1 - @source)
+  @write_copy(contents, @source)
   @state = state
+  @contents = contents
   @is_split = false
 }
 
@@ -139,41 +155,54 @@ pub fn Head.name(self) -> Text { @file.name }
 
 pub fn Head.unlock(self) { @file.unlock() }
 
-fn Head.write_copy(self, state: State, number: CopyNumber) {
+fn Head.write_copy(self, contents: [u8], number: CopyNumber) {
   claim before io.File.write_at(_, at, block) {
-    at == number * block_size and spells(block, state, number)
+    at == number * block_size and block == checksum.sealed_form(contents, number)
   }
 
   claim if succeeds {
     after io.File.write_at(_, _, _) returned _ { io.File.sync returned _ }
   }
 
-  @file.write_at(number * block_size, encode(state, number))
+  @file.write_at(number * block_size, checksum.seal(contents, number))
   @file.sync()
 }
 
-// Whether the block is this copy of this state.
-spec fn spells(block: [u8], state: State, number: CopyNumber) -> Bool {
-  checksum.is_sealed(block, number)
-    and any end in 0..=block.size - checksum.size { bytes.spells(block[..end], state) }
+// Whether these bytes are the state, and then padding.
+spec fn spells(contents: [u8], state: State) -> Bool {
+  any end in 0..=contents.size { bytes.spells(contents[..end], state) }
 }
 
-fn encode(state: State, number: CopyNumber) -> List<u8> {
-  claim spells(result, state, number)
+fn encode(state: State) -> List<u8> {
+  claim spells(result, state)
 
   var contents = bytes.encode(state)
   spec end = contents.size
   contents.grow_to(block_size - checksum.size, 0)
-  block = checksum.seal(contents, number)
-  prove bytes.spells(block[..end], state)
-  block
+  prove bytes.spells(contents[..end], state)
+  contents
 }
 
-fn decode(block: [u8], number: CopyNumber) -> State? {
+fn parse(contents: [u8]) -> State? {
   claim every state: State {
-    if spells(block, state, number) { result == state }
+    if spells(contents, state) { result == state }
   }
 
   var at = 0
-  bytes.try_decode_at<State>(try checksum.unseal(block, number), edit at)
+  bytes.try_decode_at<State>(contents, edit at)
+}
+
+fn decode(block: [u8], number: CopyNumber) -> WholeCopy? {
+  claim every state: State {
+    if checksum.is_sealed(block, number) and spells(block[..block.size - checksum.size], state) {
+      result?.state == state
+    }
+  }
+
+  claim if result is some(found) {
+    block == checksum.sealed_form(found.contents, number) and parse(found.contents) == found.state
+  }
+
+  contents = try checksum.unseal(block, number)
+  WholeCopy { state: try parse(contents), contents }
 }
