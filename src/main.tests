@@ -411,3 +411,34 @@ test "an old page's files from before and after its next step don't go together"
     expect_all_refused(if file == :head { not_together } else { not_together_or_damaged })
   })
 }
+
+const damaged_history = CommandResult {
+  exit_code: 3,
+  stderr: "canvas: \"page/canvas.history\" is damaged\n",
+}
+
+test "a history that has another step in the last one's place stops an undo" with scenarios {
+  scenarios.run(main, autostart: false, () => {
+    for step in ["new 600 600", "draw rect 1 0 3 1", "draw rect 300 0 1 1"] { _ = output_of(step) }
+    earlier = PageFile.history.contents()
+    for step in ["undo", "draw rect 0 300 1 1"] { _ = output_of(step) }
+    PageFile.history.put_back(earlier)
+
+    before = page_files()
+    expect run_command("page undo") == damaged_history
+    expect page_files() == before
+    expect top_row() == ".###........\n"
+    expect output_of("export 0 300 2 1") == "#.\n"
+  })
+}
+
+test "with an empty history, new steps can still be made and undone" with scenarios {
+  with_page(() => {
+    _ = output_of("draw rect 1 0 3 1")
+    PageFile.history.put_back([])
+    expect run_command("page undo") == damaged_history
+    expect output_of("draw rect 6 0 4 1") == "4 pixels changed\n"
+    expect output_of("undo") == "undone, 1 step left\n"
+    expect top_row() == ".###........\n"
+  })
+}
