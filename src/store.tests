@@ -381,7 +381,7 @@ test "a head or tiles from any other moment or page are refused" (
 // opens the page. `check` is given the two versions that the page may rightly have.
 fn put_back_after_crash<E>(name: Str, check: fn([(Size, List<Block>)]) fails E) {
   twice = Command.step(Edit { block: 0, at: 9, byte: 4 }, [Edit { block: 0, at: 99, byte: 5 }])
-  backups = backups_of(:new, [one_edit(1), one_edit(2), :undo, twice])
+  backups = backups_of(:new, [one_edit(1), one_edit(2), :undo, twice, one_edit(2), :undo])
   before = version()
   is_undo = each(true, false)
   change = Edit { block: 0, at: 1000, byte: 3 }
@@ -436,4 +436,47 @@ test "opening a page to edit leaves every byte as it was, whichever release wrot
   before = copy Fs.files
   _ = Store.open_to_edit("page")
   expect Fs.files == before
+}
+
+// Returns whether the step was undone. If it wasn't, no byte of any file has changed.
+fn try_to_undo() -> Bool {
+  before = copy Fs.files
+  is_undone = undo() catch Damaged(damage) {
+    expect damage.file == "page/canvas.history"
+    false
+  }
+
+  expect is_undone or Fs.files == before
+  is_undone
+}
+
+test "with a history from any moment or page, each undo is exact or changes nothing" (
+  origins: (Origin, Origin),
+  theirs: List<Command>,
+  ours: List<Command>,
+) {
+  foreign = backups_of(origins.0, theirs)
+  own = backups_of(origins.1, ours)
+  now = back_up()
+  for backup in foreign + own {
+    Fs.files = now.files
+    Fs.files["page/canvas.history"] = backup.files["page/canvas.history"]
+    expect version() == now.version
+    for steps in reverse own[0].version.0..now.version.0 {
+      if not try_to_undo() { break }
+      expect version() == own.last_where(earlier => earlier.version.0 == steps)?.version
+    }
+  }
+}
+
+test "a history that is put back just after a crash never gives a wrong drawing" {
+  put_back_after_crash("page/canvas.history", versions => {
+    before = copy Fs.files["page/canvas.tiles"]
+    seen = version() catch Damaged(damage) {
+      expect damage.file == "page/canvas.history" and Fs.files["page/canvas.tiles"] == before
+      return
+    }
+
+    expect versions.has(seen)
+  })
 }
