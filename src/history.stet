@@ -4,10 +4,12 @@ import bytes { Bytes }
 import io
 import ./checksum { Damaged }
 import ./difference { Difference, block_size }
-import ./head { Mark }
+import ./head { Mark, Stamp, unstamped }
 
 pub type Record =
-  | began(before: Mark)  // A step's first record, which has the mark that undo goes back to.
+  // A step's first record, with the mark that undo goes back to, and the step's own stamp.
+  | began_stamped(before: Mark, stamp: Stamp)
+  | began(before: Mark)  // The same, as the first release wrote it.
   | overwrote(block: Size, difference: Difference)
 
 Record is Bytes { is_saved = true }
@@ -19,9 +21,11 @@ pub type History { pub readonly file: io.File }
 
 pub fn History.of(take file: io.File) -> History { History { file } }
 
-// Writes the records at `start`, makes them durable, and returns where they end.
+// Writes the records in place of all that follows `start`, makes them durable, and returns where
+// they end.
 pub fn History.save(self, start: Size, records: [Record]) -> Size {
   claim before io.File.write_at(_, _, written) { spells_all(written, records, start) }
+  claim before History.cut(_, size) { size == start }
   claim if succeeds { result >= start }
   claim if succeeds {
     any io.File.write_at(_, at, written) returned _ { at == start and at + written.size == result }
@@ -34,7 +38,12 @@ pub fn History.save(self, start: Size, records: [Record]) -> Size {
   var out = List<u8>()
   for record in records { out.append(encode(record, start + out.size)) }
 
-  @file.write_at(start, out)
+  if @file.size() > start { @cut(start) }
+  @file.write_at(start, out) catch failure {
+    @cut(start) catch _ {}  // This gives a full disk its room back.
+    fail failure
+  }
+
   @file.sync()
   start + out.size
 }
@@ -52,20 +61,30 @@ pub spec fn is_next(end: Int, first: Int) -> Bool {
     or (last History.record_before returned some((_, start)) and start == end)
 }
 
-// Returns the mark at which the step that ends here began.
-pub fn History.step_start(self, step_end: Size) -> Mark {
+// Returns the mark at which the step that ends here began. It reads all of that step's records, and
+// fails if one is damaged, or if they are those of a step with another stamp.
+pub fn History.step_start(self, step_end: Size, stamp: Stamp) -> Mark {
   // It's in the newest record that has one, so an undo goes back by just one step.
   claim if succeeds {
-    last History.record_before returned some((:began(mark), _)) and mark == result
+    last History.record_before returned some((record, _))
+      and (record == :began_stamped(result, stamp)
+        or (record == :began(result) and stamp == unstamped))
   }
 
   claim before History.record_before(_, end) {
-    is_next(end, step_end) and not History.record_before returned some((:began(_), _))
+    is_next(end, step_end)
+      and not History.record_before returned some((:began_stamped(_, _), _))
+      and not History.record_before returned some((:began(_), _))
   }
 
   var end = step_end
   loop {
-    if @read_back(edit end) is :began(mark) { return mark }
+    match @read_back(edit end) {
+      :overwrote(_, _) => {}
+      :began_stamped(mark, found) if found == stamp => return mark
+      :began(mark) if stamp == unstamped => return mark
+      else => fail Damaged { file: @file.name }
+    }
   }
 }
 

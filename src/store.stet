@@ -126,9 +126,11 @@ fn Store.recover(folder: Path, take head_file: io.File) -> Store {
 
   var store = Store.open(folder, head_file, is_read_only: false)
   store.head.confirm()
-  finished = store.head.state.finished
-  if store.head.state.has_unfinished_step() or store.history.file.size() > finished.history_size {
-    store.go_back_to(finished)
+  state = store.head.state
+  if state.has_unfinished_step() {
+    // A history that is damaged, or has another step here, stops this before it has begun.
+    _ = store.history.step_start(state.history_end, state.newest_stamp)
+    store.go_back_to(state.finished)
   }
 
   store
@@ -228,7 +230,10 @@ pub fn Store.write(edit self, blocks: [Block]) {
   claim before History.save(_, start, records) {
     state = old @head.state
     start == state.history_end
-      and (state.has_unfinished_step() or records.first() == Record.began(state.finished))
+      and (state.has_unfinished_step()
+        or (records.first() is some(:began_stamped(mark, stamp))
+          and mark == state.finished
+          and head.new_stamp returned stamp))
       and every at, record in records {
         record is :overwrote(_, _) or (at == 0 and not state.has_unfinished_step())
       }
@@ -246,7 +251,7 @@ pub fn Store.write(edit self, blocks: [Block]) {
   state = @head.state
   stamp = if state.has_unfinished_step() { state.newest_stamp } else { head.new_stamp() }
   var records = List<Record>()
-  if not state.has_unfinished_step() { records.push(:began(state.finished)) }
+  if not state.has_unfinished_step() { records.push(:began_stamped(state.finished, stamp)) }
   for done, block in blocks {
     invariant every earlier in blocks[..done] {
       earlier.number >= state.finished.block_count or has_reversal(records, earlier)
@@ -333,15 +338,17 @@ pub fn Store.undo(edit self) -> Bool {
   claim if succeeds { result == (old @head.state.finished.steps > 0) }
   claim if succeeds { result == (Store.go_back_to returned _) }
   claim before Store.go_back_to(_, mark) {
-    last History.step_start(_, end) returned start
+    last History.step_start(_, end, stamp) returned start
+      and stamp == old @head.state.finished.stamp
       and end == old @head.state.finished.history_size
       and start == mark
   }
 
   if @steps() == 0 { return false }
 
-  // This reads all of the step's records, so a damaged one stops the undo before it has begun.
-  @go_back_to(@history.step_start(@head.state.finished.history_size))
+  // A history that is damaged, or has another step here, stops the undo before it has begun.
+  finished = @head.state.finished
+  @go_back_to(@history.step_start(finished.history_size, finished.stamp))
   true
 }
 

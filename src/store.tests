@@ -480,3 +480,21 @@ test "a history that is put back just after a crash never gives a wrong drawing"
     expect versions.has(seen)
   })
 }
+
+test "history that the head doesn't know of is kept until the next step" {
+  first_step()
+  file = io.open_to_write("page/canvas.history")
+  file.resize(100_000)
+  _ = Store.open_to_edit("page")
+  expect file.size() == 100_000
+  second_step()
+  expect file.size() == Store.open_to_read("page").head.state.history_end
+}
+
+test "a step whose first differences don't fit on the disk gives their room back" {
+  first_step()
+  before = copy Fs.files
+  Fs.free_bytes = 1000
+  expect second_step() fails io.Error { reason: :full, .. }
+  expect Fs.files == before
+}
