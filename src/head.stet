@@ -62,6 +62,11 @@ pub fn Mark.blocks_before_label(self) -> Size { @label_place else @block_count }
 pub fn Mark.label_start(self) -> Int { @blocks_before_label() * block_size }
 
 pub fn Mark.block_start(self, number: Size) -> Int {
+  // No block shares its place with the label or with another, and the first release's don't move.
+  claim result % block_size == 0 and result != @label_start()
+  claim result / block_size - Int(result > @label_start()) == number
+  claim if @label_place is none and number < @block_count { result == number * block_size }
+
   (number + Int(number >= @blocks_before_label())) * block_size
 }
 

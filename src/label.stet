@@ -20,6 +20,30 @@ pub fn Label.is_whole(self) -> Bool { @newer is not none and @older is not none 
 
 // Whether all that can be read of it names the head's drawing, or the head's unfinished step.
 pub fn Label.suits(self, state: State) -> Bool {
+  // Between steps, a whole label suits just the head that has the stamp in both its halves.
+  claim if @is_whole() and not state.has_unfinished_step() {
+    result == (@newer == state.finished.stamp and @older == state.finished.stamp)
+  }
+
+  // Recovery never gets tiles that a third drawing has had any part in, or that lack their label.
+  claim every stamp: Stamp {
+    if result and (@newer == stamp or @older == stamp) {
+      stamp == state.finished.stamp or stamp == state.newest_stamp
+    }
+  }
+
+  claim if result and state.finished.stamp != unstamped { self != missing }
+
+  // No label that a crash can leave is refused, wherever it stopped a step or tore a half.
+  claim if self == missing and state.finished.stamp == unstamped { result }
+  claim if state.has_unfinished_step() {
+    (before, after) = (state.finished.stamp, state.newest_stamp)
+    if (@older == before and (@newer is none or @newer == before or @newer == after))
+        or (@newer == after and (@older is none or @older == after)) {
+      result
+    }
+  }
+
   if self == missing { return state.finished.stamp == unstamped }
   half_suits(@newer, state) and half_suits(@older, state)
 }
@@ -47,3 +71,13 @@ fn encode_half(stamp: Stamp) -> List<u8> {
 }
 
 fn decode_half(half: [u8]) -> Stamp? { (try checksum.unseal(half, 0)).le64(0) }
+
+test "a label reads back, and harm to one half spares the other" (newer: u64, older: u64, at: u16) {
+  var block = encode(newer, older)
+  expect decode(block) == Label { newer, older }
+
+  harmed = Int(at) % block_size
+  block[harmed] ^= 1
+  expect decode(block)
+    == if harmed < half_size { Label { newer: none, older } } else { Label { newer, older: none } }
+}

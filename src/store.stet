@@ -116,12 +116,18 @@ spec fn has_sole_lock() -> Bool {
 fn Store.recover(folder: Path, take head_file: io.File) -> Store {
   claim if succeeds { result.is_between_steps() }
 
-  // Recovery takes back no step that had finished, and has no other way to change the files.
+  // Recovery takes back just the head's unfinished step, and has no other way to change the files.
   claim before Store.go_back_to(_, mark) {
-    any Head.read(_) returned found { mark == found.state.finished }
+    any Head.read(_) returned found {
+      mark == found.state.finished
+        and any History.step_start(_, end, stamp) returned _ {
+          end == found.state.history_end and stamp == found.state.newest_stamp
+        }
+    }
   }
 
   claim never uses files except [files.read, Store.open, Head.confirm, Store.go_back_to]
+  claim before Head.confirm(_) { Store.open returned _ }
   claim before Head.save(_, _) { Head.confirm returned _ }
 
   var store = Store.open(folder, head_file, is_read_only: false)
@@ -143,6 +149,20 @@ fn open_head(folder: Path, is_read_only: Bool) -> io.File {
 
 // The head's file has been locked.
 fn Store.open(folder: Path, take head_file: io.File, is_read_only: Bool) -> Store {
+  // No store is opened unless the label of its tiles suits its head.
+  claim if succeeds {
+    any label.read(file, at) returned found {
+      file.name == result.tiles.name
+        and at == result.head.state.finished.label_start()
+        and found.suits(result.head.state)
+    }
+  }
+
+  // To tell that, it reads no block of the drawing and no history, and it writes nothing.
+  claim label.read.calls.size <= 1
+  claim never uses io.File.read_exact except [Head.read, label.read]
+  claim never uses files except [files.read, open_file]
+
   head = Head.read(head_file)
   history = History.of(open_file(history_path(folder), is_read_only))
   tiles = open_file(tiles_path(folder), is_read_only)
@@ -226,6 +246,18 @@ pub fn Store.write(edit self, blocks: [Block]) {
 
   claim before Store.read_sealed(_, _) { Store.overwrite never called }
 
+  // A step's new stamp goes in the head and then in the label, before any block changes.
+  claim before Store.relabel(_, newer, older) {
+    last Head.save(_, saved) returned _
+      and newer == saved.newest_stamp
+      and older == saved.finished.stamp
+      and head.new_stamp returned newer
+  }
+
+  claim before Store.overwrite(_, _) {
+    (old @head.state).has_unfinished_step() or Store.relabel returned _
+  }
+
   // The records go at the history's end, and just the first of a step says where that step began.
   claim before History.save(_, start, records) {
     state = old @head.state
@@ -299,6 +331,16 @@ fn Block.sealed(self) -> List<u8> { checksum.seal(@contents, @number) }
 
 // Writes the label, and makes the whole of the tiles file durable.
 fn Store.relabel(self, newer: Stamp, older: Stamp) {
+  claim before io.File.write_at(file, at, written) {
+    file.name == @tiles.name
+      and at == @head.state.finished.label_start()
+      and written.size == block_size
+  }
+
+  claim if succeeds {
+    after io.File.write_at(_, _, _) returned _ { io.File.sync returned _ }
+  }
+
   @tiles.write_at(@head.state.finished.label_start(), label.encode(newer, older))
   @tiles.sync()
 }
@@ -307,6 +349,12 @@ fn Store.relabel(self, newer: Stamp, older: Stamp) {
 pub fn Store.finish_step(edit self) {
   claim before Head.save(_, _) {
     any io.File.sync(file) returned _ { file.name == old @tiles.name }
+  }
+
+  claim before Head.save(_, saved) {
+    last Store.relabel(_, newer, older) returned _
+      and newer == saved.finished.stamp
+      and older == newer
   }
 
   // No later recovery will reverse the step, or cut off a block that it added.
@@ -365,6 +413,20 @@ fn Store.go_back_to(edit self, mark: Mark) {
   // The head doesn't let go of the differences until the tiles are restored and on disk.
   claim before Head.save(_, saved) {
     saved.finished == mark and (saved.history_end == end or Store.restore_tiles returned _)
+  }
+
+  // While the tiles are partly restored, their label names both drawings, and so suits no backup.
+  claim before Store.restore_tiles(_, _, _) {
+    (last label.read returned found and found == label.missing)
+      or (last Store.relabel(_, newer, older) returned _
+        and newer == old @head.state.newest_stamp
+        and older == mark.stamp)
+  }
+
+  claim before Head.save(_, saved) {
+    (saved.history_end == end and saved.newest_stamp == old @head.state.newest_stamp)
+      or mark.stamp == unstamped
+      or (last Store.relabel(_, newer, older) returned _ and newer == mark.stamp and older == newer)
   }
 
   // The differences aren't cut off until the head has let go of them.
