@@ -1,9 +1,7 @@
 # Notes
 
 ## Open questions
-- **Must files from different moments be told apart,** as in a copy that was made during a command,
-  or one file put back from a backup? We say no, and such a page can show a wrong drawing with no
-  error, despite rule 7. To tell, each block would need a version, which changes the files' format.
+None.
 
 ## Rules that must always hold
 1. A fill changes exactly the pixels that are connected to the one I picked, wherever the tile
@@ -15,6 +13,10 @@
 5. Each changed tile is saved in its smallest form: blank, solid, run-length coded or raw.
 6. A larger page or a larger fill doesn't need more memory.
 7. A damaged file is reported, and never shown to me as my drawing.
+8. Within the limits that README.md gives, a file put back from another moment or page never shows
+   me a wrong drawing, and no command on such a page destroys the work in its other files.
+9. Telling whether the files belong together takes no more time or memory on a larger page, or on
+   one with more steps.
 
 ## Other rules
 - A page's sides are at most 2,147,483,647 pixels, and it has at most 65,535 layers. Both are fixed
@@ -43,5 +45,11 @@
 - Undo and recovery need no free space, unless the file system itself copies on write.
 - History that is damaged or cut short stops an undo before it changes anything. The drawing can
   still be used, and new steps undone, unless the damage is in a step that has to be reversed.
+- A step that is undone and then made again is another moment, even with the same pixels, and two
+  blank pages are different pages. A copy from before a step fits again once that step is undone.
+- If canvas.tiles has no label where the head expects one, as when it's empty, the refusal says that
+  the two don't belong together or that the tiles are damaged.
+- History past the head's last step, as in one that was put back from a later moment, is kept until
+  the next step or undo, and then dropped.
 - A page that has lost a file is refused by every command. If that's the history, an empty
   canvas.history in its place makes the drawing usable again.
