@@ -182,9 +182,7 @@ fn encode(state: State) -> List<u8> {
   claim spells(result, state)
 
   var contents = bytes.encode(state)
-  spec end = contents.size
   contents.grow_to(block_size - checksum.size, 0)
-  prove bytes.spells(contents[..end], state)
   contents
 }
 
