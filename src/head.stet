@@ -70,7 +70,15 @@ pub fn Mark.block_start(self, number: Size) -> Int {
   (number + Int(number >= @blocks_before_label())) * block_size
 }
 
-pub fn Mark.tiles_end(self) -> Int { (@block_count + Int(@label_place is not none)) * block_size }
+pub fn Mark.tiles_end(self) -> Int {
+  // Cutting the file here loses no block, and not the label.
+  claim every number in 0..@block_count { @block_start(number) + block_size <= result }
+  claim if @label_place is some(place) and place <= @block_count {
+    @label_start() + block_size <= result
+  }
+
+  (@block_count + Int(@label_place is not none)) * block_size
+}
 
 // Makes the file, which appears whole or not at all. It fails if there is one already.
 pub fn create(path: Path, layout: Layout, stamp: Stamp) {
