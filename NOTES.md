@@ -4,14 +4,15 @@
 None.
 
 ## Rules that must always hold
-1. A fill changes exactly the pixels that are connected to the one I picked, wherever the tile
-   borders lie.
+1. A fill's area is exactly the pixels that are connected to the one I picked. It paints those that
+   its tone marks, or all of them if it has no tone, wherever the tile borders lie and whatever the
+   painted layer held. No other pixel of any layer changes.
 2. Undo gives me back every pixel as it was before the step.
 3. A command happens completely or not at all. If it is killed, or the power or the disk fails, the
    next command finds the page whole, and a command that reported success is never lost.
 4. Nothing is overwritten until the difference that reverses it is safely on disk.
 5. Each changed tile is saved in its smallest form: blank, solid, run-length coded or raw.
-6. A larger page or a larger fill doesn't need more memory.
+6. Every fill ends, even one that changes nothing, and a larger page or area needs no more memory.
 7. A damaged file is reported, and never shown to me as my drawing.
 8. Within the limits that README.md gives, a file put back from another moment or page never shows
    me a wrong drawing, and no command on such a page destroys the work in its other files.
@@ -25,10 +26,14 @@ None.
 - Pixels that touch only at a corner aren't connected.
 - A command that changes no pixel is no step.
 - Every step is kept until it's undone, and there is no redo.
-- A fill looks only at its own layer. If its pixel already has the color, nothing changes.
+- Without `--lines`, a fill looks only at its own layer. If its pixel already has the color, nothing
+  changes, with or without a tone.
+- An empty line in a tone is a row of no pixels, even at the end of the file, so the tone is refused.
+- A tone is read before the page is opened, so if both are at fault, the tone is the one reported.
 - A line has the same pixels whichever end it's drawn from. Where it passes midway between two
   pixels, it takes the one that is farther from its upper end.
-- A grid has to be an ordinary file, since a pipe from an export of the same page could hang.
+- A grid or a tone has to be an ordinary file, since a pipe from an export of the same page could
+  hang.
 - A grid's rows may differ in length, and a `.` leaves its pixel alone. Its lines end with LF or
   CR LF, and it may begin with a byte-order mark.
 - A tile at the page's edge is solid once its part of the page is all ink. Otherwise it's coded as a
