@@ -98,7 +98,7 @@ fn expect_page_is(model: [Grid]) {
   for at, grid in model {
     var text = List<u8>()
     whole = Rectangle { x: 0, y: 0, width: grid.width, height: grid.height }
-    export.write(edit page, at + 1, whole, :text, row => text.extend(row))
+    export.write(edit page, [at + 1], whole, :text, row => text.extend(row))
     expect text == grid.text()
     for top in 0..grid.height by 256 {
       for left in 0..grid.width by 256 { grid.count_tile(left, top, edit census) }

@@ -78,7 +78,7 @@ fn draw_grid(text: Str, corner: Point, memory: Size = 0) -> Int {
 
 fn exported(area: Rectangle) -> Text {
   var page = canvas.open_to_read("page", 1 << 24), text = List<u8>()
-  export.write(edit page, 1, area, :text, piece => text.extend(piece))
+  export.write(edit page, [1], area, :text, piece => text.extend(piece))
   text.utf8_lossy()
 }
 

@@ -1,4 +1,4 @@
-// Writes a region of one layer as a grid of pixels, a row at a time.
+// Writes a region as a grid of pixels, a row at a time, with ink wherever any of the layers has it.
 import io
 import ./bitmap { bits_between }
 import ./canvas { Canvas }
@@ -24,12 +24,12 @@ fn text_of(pixels: Int) -> [u8; 8] {
 
 pub fn write(
   edit canvas: Canvas,
-  layer: Layer,
+  layers: [Layer],
   area: Rectangle,
   format: Format,
   add: fn([u8]) fails io.Error,
 ) {
-  canvas.layout.check_rectangle(layer, area)
+  for layer in layers { canvas.layout.check_rectangle(layer, area) }
   var out = List<u8>()
   if format is :pbm { out.extend("P4\n{area.width} {area.height}\n") }
 
@@ -37,7 +37,12 @@ pub fn write(
   for y in area.y..area.y + area.height {
     for x in area.x..right by 64 {
       count = min(right - x, 64)
-      put_pixels(edit out, format, read_pixels(edit canvas, layer, Point { x, y }, count), count)
+      var pixels = u64(0)
+      for layer in layers {
+        pixels |= read_pixels(edit canvas, layer, Point { x, y }, count)
+      }
+
+      put_pixels(edit out, format, pixels, count)
       if out.size >= buffer_size {
         add(out)
         out.clear()

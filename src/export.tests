@@ -14,7 +14,7 @@ fn exported(area: Rectangle, format: Format) -> List<u8> {
   })
 
   var page = canvas.open_to_read("page", 0), out = List<u8>()
-  write(edit page, 1, area, format, piece => out.extend(piece))
+  write(edit page, [1], area, format, piece => out.extend(piece))
   out
 }
 

@@ -10,6 +10,7 @@ import ./export
 import ./fill { fill }
 import ./geometry { Coordinate, Layer, Layout, Length, Outside, Point, Rectangle }
 import ./grid_file { BadGrid }
+import ./layer_list { LayerList }
 import ./store { FolderProblem, Mismatch, Store }
 import ./work_list { WorkList }
 
@@ -47,8 +48,8 @@ data PenOptions {
 }
 
 data ExportOptions {
-  layer: Layer = 1,               // the layer to print
-  format: export.Format = :text,  // lines of # and ., or a binary PBM picture
+  layer: LayerList = LayerList { layers: [1] },  // the layers to print together, such as 1,3
+  format: export.Format = :text,                 // lines of # and ., or a binary PBM picture
 }
 
 type Kibibytes = Int where 0 <= it <= 1 << 40
@@ -57,7 +58,7 @@ Options is cli.Cli {
   page as "PAGE", memory as "--memory KIB", command as "COMMAND"
 }
 
-ExportOptions is cli.Cli { format as "--format" }
+ExportOptions is cli.Cli { layer as "--layer LIST", format as "--format" }
 
 type NothingToUndo {}
 
@@ -96,7 +97,9 @@ fn run(folder: Path, memory: Size, command: Command) {
     :export(x, y, width, height, options) => {
       var page = canvas.open_to_read(folder, memory)
       area = Rectangle { x, y, width, height }
-      io.with_stdout(add => export.write(edit page, options.layer, area, options.format, add))
+      io.with_stdout(
+        add => export.write(edit page, options.layer.layers, area, options.format, add)
+      )
     }
     :info => print_info(canvas.open_to_read(folder, memory))
   }

@@ -133,6 +133,32 @@ test "layers are separate, and info counts the tiles of them all" with scenarios
   })
 }
 
+test "an export has ink wherever a listed layer has" with scenarios {
+  with_page(() => {
+    _ = output_of("draw rect 253 0 3 1")
+    _ = output_of("draw rect 255 0 3 2 --layer 2")
+    layers = each("1,2", "2,1", "2,1,2")
+    expect output_of("export 252 0 7 2 --layer {layers}") == ".#####.\n...###.\n"
+    expect output_of("export 252 0 7 2 --layer {layers} --format pbm").bytes
+      == concat(["P4\n7 2\n", [0x7c, 0x1c]])
+  })
+}
+
+test "a wrong list of layers is a wrong command line, and a missing layer is refused"
+    with scenarios {
+  with_page(() => {
+    command = "page export 0 0 1 1 --format pbm --layer"
+    for list in ["", "1,", "1,,2", "0", "1,65536", "1,x"] {
+      result = run_command("{command}={list}")
+      expect result.exit_code == 2 and result.stdout == ""
+    }
+
+    expect run_command("{command} 1,3") == refusal("the page's last layer is 2")
+    expect run_command("page fill 0 0 --layer 1,2").exit_code == 2
+    expect run_command("page draw rect 0 0 1 1 --layer 1,2").exit_code == 2
+  })
+}
+
 test "a command that doesn't suit the page is refused" with scenarios {
   with_page(() => {
     outside = refusal("that goes outside the page, which is 600 x 300")
