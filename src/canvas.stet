@@ -4,7 +4,8 @@ import ./bitmap { Bitmap }
 import ./directory { Census }
 import ./geometry { Color, Layer, Layout, Point, Spot }
 import ./picture { Picture }
-import ./space { Space }
+import ./scratch { Scratch }
+import ./space { Backing, Space }
 import ./store { Store, contents_size }
 import ./tile { Tile, fits }
 
@@ -65,7 +66,12 @@ data CachedTile { tile: Tile, is_changed: Bool = false }
 
 // `memory` is the number of bytes that the caches may take.
 pub fn open_to_read(folder: Path, memory: Size) -> Canvas {
-  Canvas.new(Store.open_to_read(folder), memory)
+  Canvas.new(:store(Store.open_to_read(folder)), memory)
+}
+
+// A blank canvas that is no part of the page in `folder`, and is gone once it's dropped.
+pub fn open_scratch(folder: Path, layout: Layout, memory: Size) -> Canvas {
+  Canvas.new(:scratch(Scratch.new(folder, layout)), memory)
 }
 
 // Runs `paint` as one step, which happens whole or not at all, and returns how many pixels changed.
@@ -81,7 +87,7 @@ pub fn change<E>(folder: Path, memory: Size, paint: fn(edit Canvas) fails E) -> 
 fn run_step<E>(folder: Path, memory: Size, paint: fn(edit Canvas) fails E) -> Int {
   claim if succeeds { Canvas.finish_step returned _ }
 
-  var canvas = Canvas.new(Store.open_to_edit(folder), memory)
+  var canvas = Canvas.new(:store(Store.open_to_edit(folder)), memory)
   paint(edit canvas)
   canvas.finish_step()
   canvas.changed_pixels
@@ -101,18 +107,15 @@ fn Canvas.finish_step(edit self) {
 }
 
 // The blocks get a smaller share, since saving them takes up to twice their size again.
-fn Canvas.new(take store: Store, memory: Size) -> Canvas {
+fn Canvas.new(take backing: Backing, memory: Size) -> Canvas {
   claim result.max_tiles == 1 or result.max_tiles * tile.raw_size <= memory * 5 / 8
   claim result.space.max_blocks == 1 or result.space.max_blocks * contents_size <= memory / 8
 
-  Canvas {
-    layout: store.layout(),
-    space: Space.new(store, memory / 8),
-    max_tiles: max(memory * 5 / 8 / tile.raw_size, 1),
-  }
+  space = Space.new(backing, memory / 8)
+  Canvas { layout: space.layout, space, max_tiles: max(memory * 5 / 8 / tile.raw_size, 1) }
 }
 
-pub fn Canvas.steps(self) -> Size { @space.store.steps() }
+pub fn Canvas.steps(self) -> Size { @space.steps() }
 
 // Counts the tiles as they are saved.
 pub fn Canvas.census(edit self) -> Census { directory.census(edit @space) }
@@ -211,8 +214,8 @@ fn Canvas.load(edit self, spot: Spot) {
 
   if @cache.size >= @max_tiles { @empty_cache() }
   extent = @layout.extent(spot)
-  loaded = directory.load(edit @space, spot).decode() else fail @space.store.damage()
-  if not loaded.is_within(extent) { fail @space.store.damage() }
+  loaded = directory.load(edit @space, spot).decode() else fail @space.damage()
+  if not loaded.is_within(extent) { fail @space.damage() }
   @loads = proof_only(@loads + [Load { spot, ink: loaded.ink(extent), saved: @saved.get(spot) }])
   @cache[spot] = CachedTile { tile: loaded }
 }

@@ -55,7 +55,7 @@ spec fn is_entry_of(spot: Spot, address: Size) -> Bool {
 
 // Counts the tiles of all the layers.
 pub fn census(edit space: Space) -> Census {
-  layout = space.store.layout()
+  layout = space.layout
   var counts = Census { blank: layout.layers * layout.columns() * layout.rows() }
   count_below(edit space, slots.root_address, depth(layout), edit counts)
   counts
@@ -89,11 +89,11 @@ fn find_entry(edit space: Space, spot: Spot, may_grow: Bool) -> Size? {
   // It follows the tile's own path, through whichever tree the space has by the time it returns.
   claim every tree: Tree {
     if succeeds and result is some(address) and tree.was_walked() {
-      tree.entry_address(old space.store.layout(), spot) == address
+      tree.entry_address(old space.layout, spot) == address
     }
   }
 
-  layout = space.store.layout()
+  layout = space.layout
   number = tile_number(layout, spot)
   var address: Size = slots.root_address
   for level in reverse 0..depth(layout) {
@@ -166,5 +166,5 @@ fn unpack(word: u64) -> Entry? {
 }
 
 fn read_entry(edit space: Space, address: Size) -> Entry {
-  unpack(space.read_word(address)) else fail space.store.damage()
+  unpack(space.read_word(address)) else fail space.damage()
 }

@@ -11,6 +11,7 @@ import ./fill { fill }
 import ./geometry { Coordinate, Layer, Layout, Length, Outside, Point, Rectangle }
 import ./grid_file { BadGrid }
 import ./layer_list { LayerList }
+import ./scratch { Scratch }
 import ./store { FolderProblem, Mismatch, Store }
 import ./work_list { WorkList }
 
@@ -71,6 +72,8 @@ claim never uses files except [
   Store.write,
   Store.finish_step,
   Store.go_back_to,
+  Scratch.new,
+  Scratch.write,
   WorkList.new,
   WorkList.push,
 ]

@@ -5,7 +5,7 @@ import ./store { Store }
 with Fs, Disk, FileInfo, FileControl = FakeDisk.new()
 
 // The cache has room for two blocks, so that it's often emptied.
-fn open_space() -> Space { Space.new(Store.open_to_edit("page"), 9000) }
+fn open_space() -> Space { Space.new(:store(Store.open_to_edit("page")), 9000) }
 
 fn new_space() -> Space {
   store.create("page", Layout { width: 1, height: 1, layers: 1 })

@@ -1,10 +1,16 @@
-// The store's contents as one run of bytes, behind a cache of a fixed size.
+// The contents of a store or a scratch file as one run of bytes, behind a cache of a fixed size.
 import io
 import ./checksum { Damaged }
+import ./geometry { Layout }
+import ./scratch { Scratch }
 import ./store { Block, Store, contents_size }
 
+// Where the blocks are kept.
+pub type Backing = store(Store) | scratch(Scratch)
+
 pub type Space {
-  pub store: Store,
+  pub readonly layout: Layout,
+  backing: Backing,
   cache: Map<Size, CachedBlock> = Map(),
   pub readonly max_blocks: Int,
 }
@@ -12,10 +18,27 @@ pub type Space {
 
 data CachedBlock { block: Block, is_changed: Bool = false }
 
-pub fn Space.new(take store: Store, memory: Size) -> Space {
+pub fn Space.new(take backing: Backing, memory: Size) -> Space {
   claim result.max_blocks == 1 or result.max_blocks * contents_size <= memory
 
-  Space { store, max_blocks: max(memory / contents_size, 1) }
+  layout = match backing {
+    :store(store) => store.layout()
+    :scratch(scratch) => scratch.layout
+  }
+
+  Space { layout, backing, max_blocks: max(memory / contents_size, 1) }
+}
+
+pub fn Space.steps(self) -> Size {
+  :store(store) = @backing else panic("only a store has steps")
+  store.steps()
+}
+
+pub fn Space.damage(self) -> Damaged {
+  match @backing {
+    :store(store) => store.damage()
+    :scratch(scratch) => scratch.damage()
+  }
 }
 
 // Bytes that have never been written are zeros.
@@ -49,7 +72,7 @@ pub fn Space.read_word(edit self, address: Size) -> u64 {
 pub fn Space.write_word(edit self, address: Size, word: u64) { @write(address, word.le_bytes()) }
 
 pub fn Space.read_address(edit self, address: Size) -> Size {
-  Size.of(@read_word(address)) else fail @store.damage()
+  Size.of(@read_word(address)) else fail @damage()
 }
 
 pub fn Space.write_address(edit self, address: Size, target: Size) {
@@ -58,7 +81,8 @@ pub fn Space.write_address(edit self, address: Size, target: Size) {
 
 pub fn Space.finish_step(edit self) {
   @empty_cache()
-  @store.finish_step()
+  :store(store) = edit @backing else panic("only a store has steps")
+  store.finish_step()
 }
 
 // Returns the block that has this address, where in it that is, and how much of `wanted` fits.
@@ -70,7 +94,12 @@ fn locate(address: Size, wanted: Size) -> (Size, Size, Size) {
 fn Space.cached(edit self, number: Size) -> edit CachedBlock fails Damaged | io.Error {
   if not @cache.has(number) {
     if @cache.size >= @max_blocks { @empty_cache() }
-    @cache[number] = CachedBlock { block: @store.read(number) }
+    block = match @backing {
+      :store(store) => store.read(number)
+      :scratch(scratch) => scratch.read(number)
+    }
+
+    @cache[number] = CachedBlock { block }
   }
 
   @cache[number]
@@ -79,8 +108,9 @@ fn Space.cached(edit self, number: Size) -> edit CachedBlock fails Damaged | io.
 // All the changed blocks go out together, since each write to the store waits for the disk.
 fn Space.empty_cache(edit self) {
   claim if succeeds {
-    any Store.write(_, blocks) returned _ {
-      every _, cached in old @cache { blocks.has(cached.block) or not cached.is_changed }
+    match old @backing {
+      :store(_) => any Store.write(_, blocks) returned _ { has_changes(blocks, old @cache) }
+      :scratch(_) => any Scratch.write(_, blocks) returned _ { has_changes(blocks, old @cache) }
     }
   }
 
@@ -99,5 +129,12 @@ fn Space.empty_cache(edit self) {
   prove every _, held in old @cache { unsorted.has(held.block) or not held.is_changed }
   changed.sort_by_int(block => block.number)
   prove every block in unsorted { changed.has(block) }
-  @store.write(changed)
+  match edit @backing {
+    :store(store) => store.write(changed)
+    :scratch(scratch) => scratch.write(changed)
+  }
+}
+
+spec fn has_changes(blocks: [Block], cache: Map<Size, CachedBlock>) -> Bool {
+  every _, cached in cache { blocks.has(cached.block) or not cached.is_changed }
 }

@@ -7,6 +7,7 @@ import io
 import ./border { Border, Side }
 import ./checksum { Damaged }
 import ./geometry { Spot }
+import ./scratch { nameless_file }
 
 // The fill has come up to these pixels of a tile, from beyond this side of it.
 pub data Crossing { spot: Spot, side: Side, pixels: Border }
@@ -58,14 +59,6 @@ pub fn WorkList.new(folder: Path, memory: Size) -> WorkList {
     this_wave: Pile { file: nameless_file(folder), buffer_size },
     next_wave: Pile { file: nameless_file(folder), buffer_size },
   }
-}
-
-// Recovery has no use for the work list, so a crash shouldn't leave it behind.
-fn nameless_file(folder: Path) -> io.File {
-  path: Path = "{folder}/canvas.work"
-  file = io.open_to_write(path, durable: false)
-  io.remove(path, durable: false)
-  file
 }
 
 pub fn WorkList.push(edit self, crossing: Crossing) {
