@@ -1,12 +1,12 @@
 // Compares the whole engine with a model that keeps a Bool for each pixel and a copy for each step.
 import random
 import system { FakeDisk }
+import ./bucket { Bucket }
 import ./draw { Pen }
 import ./export
-import ./fill { fill }
+import ./fill
 import ./geometry { Rectangle }
 import ./store
-import ./work_list { WorkList }
 import ./checksum
 
 with Fs, Disk, FileInfo, FileControl = FakeDisk.new()
@@ -156,15 +156,14 @@ fn paint_both(edit grid: Grid, edit rng: random.Rng, paint: Paint, pen: Pen, mem
     }
   }
 
-  changed = change("page", memory, (edit page) => match paint {
-    :fill => {
-      var work = WorkList.new("page", memory)
-      fill(edit page, pen, start, edit work)
-    }
-    :line => draw.line(edit page, pen, start, end)
-    :rectangle => draw.rectangle(edit page, pen, area)
-    :speckles => draw.grid(edit page, pen, Point { x: area.x, y: area.y }, io.open("grid"))
-  })
+  changed = match paint {
+    :fill => fill.run("page", memory, Bucket { pen }, start)
+    :line => change("page", memory, (edit page) => draw.line(edit page, pen, start, end))
+    :rectangle => change("page", memory, (edit page) => draw.rectangle(edit page, pen, area))
+    :speckles => change("page", memory, (edit page) => {
+      draw.grid(edit page, pen, Point { x: area.x, y: area.y }, io.open("grid"))
+    })
+  }
 
   expect changed == expected
   changed > 0

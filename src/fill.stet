@@ -2,8 +2,10 @@
 // comes up to another tile on the work list. A tile may be entered many times.
 part proofs/fill, proofs/fill_tile, proofs/fill_canvas
 
+import ./area { Area, memory_share }
 import ./bitmap { Bitmap, is_in }
 import ./border { Border, Side }
+import ./bucket { Bucket }
 import ./canvas { Canvas }
 import ./draw { Pen }
 import ./flood
@@ -54,10 +56,21 @@ spec fn job_for(layout: Layout, before: Picture, pen: Pen, start: Point) -> Job 
   Job { layout, before, color: pen.color, start: Pixel.at(pen.layer, start) }
 }
 
+// Fills from `start` as one step of the page in `folder`, and returns how many pixels changed.
+pub fn run(folder: Path, memory: Size, bucket: Bucket, start: Point) -> Int {
+  area_memory = memory_share(bucket, memory)
+  canvas.change(folder, memory - area_memory, (edit page) => {
+    var work = WorkList.new(folder, memory)
+    var area = Area.new(bucket, folder, page.layout, area_memory)
+    fill(edit page, edit area, start, edit work)
+  })
+}
+
 // Paints the pixels that can be reached from `start` by steps up, down, left and right, without
-// meeting one that has the pen's color already.
-pub fn fill(edit canvas: Canvas, pen: Pen, start: Point, edit work: WorkList) {
+// meeting one that stops the area's bucket.
+fn fill(edit canvas: Canvas, edit area: Area, start: Point, edit work: WorkList) {
   proved require work.pending().is_empty()
+  spec pen = old area.bucket.pen
 
   // Of all the pixels on all the layers, exactly the connected ones change.
   // - It supposes that tiles and crossings that went to disk came back as they were saved.
@@ -66,23 +79,25 @@ pub fn fill(edit canvas: Canvas, pen: Pen, start: Point, edit work: WorkList) {
     if succeeds and canvas.began_as(page) and work.is_intact() { job.is_done(canvas.picture(page)) }
   }
 
-  canvas.layout.check_point(pen.layer, start)
-  begin(edit canvas, pen, start, edit work)
+  canvas.layout.check_point(area.bucket.pen.layer, start)
+  for layer in area.bucket.lines { canvas.layout.check_point(layer, start) }
+  begin(edit canvas, edit area, start, edit work)
   loop {
     invariant is_filling(old canvas, pen, start, canvas, work)
 
-    if not take_crossing(edit canvas, pen.color, edit work) { break }
+    if not take_crossing(edit canvas, edit area, edit work) { break }
   }
 }
 
-fn begin(edit canvas: Canvas, pen: Pen, start: Point, edit work: WorkList) {
+fn begin(edit canvas: Canvas, edit area: Area, start: Point, edit work: WorkList) {
   proved require work.pending().is_empty()
-  claim if succeeds { is_filling(old canvas, pen, start, canvas, work) }
+  claim if succeeds { is_filling(old canvas, area.bucket.pen, start, canvas, work) }
 
   var seeds = Bitmap.empty()
   seeds.add(start.x % tile_side, start.y % tile_side)
+  pen = area.bucket.pen
   spot = start.spot(pen.layer)
-  painted = fill_tile(edit canvas, pen.color, spot, seeds)
+  painted = fill_tile(edit canvas, edit area, spot, seeds)
   leave_tile(edit work, canvas.layout, spot, painted)
 
   spec visit = Visit { layout: canvas.layout, color: pen.color, spot, seeds, painted }
@@ -90,22 +105,23 @@ fn begin(edit canvas: Canvas, pen: Pen, start: Point, edit work: WorkList) {
 }
 
 // Carries the fill over one crossing from the work list. Returns false if there was none.
-fn take_crossing(edit canvas: Canvas, color: Color, edit work: WorkList) -> Bool {
+fn take_crossing(edit canvas: Canvas, edit area: Area, edit work: WorkList) -> Bool {
+  spec color = old area.bucket.pen.color
   claim if succeeds { keeps_filling(color, old canvas, old work, canvas, work) }
   claim if succeeds and work.is_intact() { result or work.pending().is_empty() }
 
   crossing = work.pop() else return false
   Crossing { spot, side, pixels } = crossing
-  plain_color = canvas.plain_color(spot)
-  if plain_color == color {
+  openness = area.openness(edit canvas, spot)
+  if openness is :closed {
     proof has_skipped(color, crossing, old canvas, old work, canvas, work)
     return true
   }
 
-  painted = if plain_color is none {
-    fill_tile(edit canvas, color, spot, pixels.to_bitmap(side))
+  painted = if openness is :unknown {
+    fill_tile(edit canvas, edit area, spot, pixels.to_bitmap(side))
   } else {
-    fill_plain_tile(edit canvas, color, spot)
+    fill_plain_tile(edit canvas, edit area, spot)
   }
 
   // There's no need to go back to the pixels that the fill came from.
@@ -119,16 +135,17 @@ fn take_crossing(edit canvas: Canvas, color: Color, edit work: WorkList) -> Bool
   true
 }
 
-// Fills within one tile, and returns the pixels that it painted along each side.
-fn fill_tile(edit canvas: Canvas, color: Color, spot: Spot, seeds: Bitmap) -> [Border; 4] {
+// Fills within one tile, and returns the pixels that it reached along each side.
+fn fill_tile(edit canvas: Canvas, edit area: Area, spot: Spot, seeds: Bitmap) -> [Border; 4] {
+  spec color = old area.bucket.pen.color
   claim if succeeds {
     visit = Visit { layout: canvas.layout, color, spot, seeds, painted: result }
     visit.is_made(old canvas, canvas)
   }
 
-  open = canvas.pixels(spot, color.opposite())
+  open = area.open_pixels(edit canvas, spot)
   reached = flood.connected(open, seeds)
-  canvas.paint(spot, reached, color)
+  area.add(edit canvas, spot, reached)
   painted = for_each_side(side => Border.of(reached, side))
 
   spec visit = Visit { layout: canvas.layout, color, spot, seeds, painted }
@@ -136,12 +153,13 @@ fn fill_tile(edit canvas: Canvas, color: Color, spot: Spot, seeds: Bitmap) -> [B
   painted
 }
 
-// The same for a tile that is all of the other color, where any seed would reach every pixel.
-inline fn fill_plain_tile(edit canvas: Canvas, color: Color, spot: Spot) -> [Border; 4] {
+// The same for a tile that is all open, where any seed would reach every pixel.
+inline fn fill_plain_tile(edit canvas: Canvas, edit area: Area, spot: Spot) -> [Border; 4] {
+  spec color = old area.bucket.pen.color
   claim if succeeds { paints_whole_tile(color, spot, result, old canvas, canvas) }
 
   extent = canvas.layout.extent(spot)
-  canvas.paint_all(spot, color)
+  area.add_all(edit canvas, spot)
   for_each_side(side => Border.whole(extent, side))
 }
 

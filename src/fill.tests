@@ -6,12 +6,7 @@ with Fs, Disk, FileInfo, FileControl = FakeDisk.new()
 
 const ink = Pen { layer: 1, color: :ink }
 
-fn fill_from(start: Point, memory: Size) -> Int {
-  canvas.change("page", memory, (edit page) => {
-    var work = WorkList.new("page", memory)
-    fill(edit page, ink, start, edit work)
-  })
-}
+fn fill_from(start: Point, memory: Size) -> Int { run("page", memory, Bucket { pen: ink }, start) }
 
 test "a fill follows a corridor that winds in and out of the same tiles" {
   store.create("page", Layout { width: 520, height: 41, layers: 1 })
@@ -42,4 +37,24 @@ test "a fill comes back from a blank tile to the other side of a wall" {
   })
 
   expect fill_from(Point { x: 0, y: 0 }, 0) == 300 * 9 - 256
+}
+
+// The fill goes round the island both ways and meets itself, in plain tiles and in drawn ones.
+test "a fill around an island ends, even if it changes nothing" {
+  store.create("page", Layout { width: 1300, height: 1300, layers: 2 })
+  _ = canvas.change("page", 0, (edit page) => {
+    draw.rectangle(edit page, ink, Rectangle { x: 500, y: 500, width: 300, height: 300 })
+  })
+
+  (memory, start, around) = (each(0, 1 << 20), Point { x: 0, y: 0 }, 1300 * 1300 - 300 * 300)
+  for (layer, color, changed) in [
+    (2, Color.paper, 0),
+    (2, Color.ink, around),
+    (2, Color.ink, 0),
+    (2, Color.paper, around),
+    (1, Color.paper, 0),
+    (1, Color.ink, around),
+  ] {
+    expect run("page", memory, Bucket { pen: Pen { layer, color }, lines: [1] }, start) == changed
+  }
 }

@@ -3,11 +3,12 @@
 // Reads the command line, runs one command on the page in the folder PAGE, and reports how it went.
 import cli
 import io
+import ./bucket { Bucket }
 import ./canvas { Canvas }
 import ./checksum { Damaged }
 import ./draw { Pen }
 import ./export
-import ./fill { fill }
+import ./fill
 import ./geometry { Coordinate, Layer, Layout, Length, Outside, Point, Rectangle }
 import ./grid_file { BadGrid }
 import ./layer_list { LayerList }
@@ -23,10 +24,10 @@ data Options {
 }
 
 type Command =
-  | new(width: Length, height: Length, NewOptions)  // make a blank page
-  | draw(Shape)                                     // paint a shape
-  | fill(x: Coordinate, y: Coordinate, PenOptions)  // paint the area around a pixel
-  | undo                                            // take back the last change
+  | new(width: Length, height: Length, NewOptions)   // make a blank page
+  | draw(Shape)                                      // paint a shape
+  | fill(x: Coordinate, y: Coordinate, FillOptions)  // paint the area around a pixel
+  | undo                                             // take back the last change
   // print a region
   | export(x: Coordinate, y: Coordinate, width: Length, height: Length, ExportOptions)
   | info  // print the page's size and its tiles' forms
@@ -48,6 +49,12 @@ data PenOptions {
   erase: Bool,       // paint with paper instead of ink
 }
 
+data FillOptions {
+  layer: Layer = 1,   // the layer to change
+  erase: Bool,        // paint with paper instead of ink
+  lines: LayerList?,  // the layers whose ink bounds the area, such as 1,3
+}
+
 data ExportOptions {
   layer: LayerList = LayerList { layers: [1] },  // the layers to print together, such as 1,3
   format: export.Format = :text,                 // lines of # and ., or a binary PBM picture
@@ -59,6 +66,7 @@ Options is cli.Cli {
   page as "PAGE", memory as "--memory KIB", command as "COMMAND"
 }
 
+FillOptions is cli.Cli { lines as "--lines LIST" }
 ExportOptions is cli.Cli { layer as "--layer LIST", format as "--format" }
 
 type NothingToUndo {}
@@ -82,16 +90,17 @@ fn PenOptions.pen(self) -> Pen {
   Pen { layer: @layer, color: if @erase { :paper } else { :ink } }
 }
 
+fn FillOptions.bucket(self) -> Bucket {
+  Bucket { pen: PenOptions { layer: @layer, erase: @erase }.pen(), lines: @lines?.layers else [] }
+}
+
 fn run(folder: Path, memory: Size, command: Command) {
   match command {
     :new(width, height, options) =>
       store.create(folder, Layout { width, height, layers: options.layers })
     :draw(shape) =>
       print_change(canvas.change(folder, memory, (edit page) => draw_shape(edit page, shape)))
-    :fill(x, y, options) => print_change(canvas.change(folder, memory, (edit page) => {
-      var work = WorkList.new(folder, memory)
-      fill(edit page, options.pen(), Point { x, y }, edit work)
-    }))
+    :fill(x, y, options) => print_change(fill.run(folder, memory, options.bucket(), Point { x, y }))
     :undo => {
       var opened = Store.open_to_edit(folder)
       if not opened.undo() { fail NothingToUndo {} }

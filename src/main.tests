@@ -116,6 +116,28 @@ test "a fill crosses tile borders, and stops at a thin diagonal line" with scena
   })
 }
 
+test "a fill stays inside lines on other layers, whatever its own layer holds" with scenarios {
+  with_page(() => {
+    _ = output_of("draw rect 256 0 1 299")
+    _ = output_of("draw rect 100 0 1 300 --layer 2")
+    _ = output_of("draw rect 256 299 1 1 --layer 2")
+    (arguments, changed) = each(
+      ("100 0 --lines 1", 600 * 300 - 600),
+      ("100 0 --lines 1 --erase", 301),
+      ("256 0 --lines 1", 0),
+      ("101 0 --lines 2,1,2", 155 * 300),
+      ("100 0 --lines 1,2", 0),
+      ("101 0 --lines 1,2 --erase", 0),
+    )
+
+    before = page_files()
+    expect output_of("--memory 0 fill {arguments} --layer 2") == "{changed} pixels changed\n"
+    expect output_of("export 255 298 3 2") == ".#.\n...\n"
+    if changed > 0 { expect output_of("undo") == "undone, 3 steps left\n" }
+    expect page_files() == before
+  })
+}
+
 test "layers are separate, and info counts the tiles of them all" with scenarios {
   with_page(() => {
     _ = output_of("draw rect 0 0 256 257 --layer 2")
@@ -147,7 +169,8 @@ test "an export has ink wherever a listed layer has" with scenarios {
 test "a wrong list of layers is a wrong command line, and a missing layer is refused"
     with scenarios {
   with_page(() => {
-    command = "page export 0 0 1 1 --format pbm --layer"
+    command = each("page export 0 0 1 1 --format pbm --layer", "page fill 0 0 --lines")
+    _ = output_of("draw rect 0 0 1 1")  // So the fill's area is empty.
     for list in ["", "1,", "1,,2", "0", "1,65536", "1,x"] {
       result = run_command("{command}={list}")
       expect result.exit_code == 2 and result.stdout == ""
