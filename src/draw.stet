@@ -55,15 +55,10 @@ fn along(from: Coordinate, to: Coordinate, step: Coordinate, steps: Coordinate) 
 
 // Paints each # of a grid like those that are exported. A . leaves its pixel as it is.
 pub fn grid(edit canvas: Canvas, pen: Pen, corner: Point, file: io.File) {
-  kind = file.stat().kind
-  if kind is :folder { fail file.error(:is_folder) }
-
-  // A pipe from an export of this page would wait for our lock, while we waited for the pipe.
-  if kind is not :file { fail file.error(:not_file) }
-
+  grid_file.check_kind(file)
   layout = canvas.layout
   layout.check_point(pen.layer, corner)
-  grid_file.each_piece(file, piece => {
+  _ = grid_file.each_piece(file, piece => {
     (x, y) = (corner.x + piece.column, corner.y + piece.row)
     if y >= layout.height or x + piece.pixels.size > layout.width {
       fail Outside.page(layout.width, layout.height)

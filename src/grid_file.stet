@@ -10,8 +10,17 @@ pub data Piece { row: Size, column: Size, pixels: [u8] } where not pixels.is_emp
 const byte_order_mark = "\u{feff}"
 const pixel_characters = ascii_set("#.")
 
-// A line ends with LF or CR LF, which the last one may lack.
-pub fn each_piece<E>(file: io.File, handle: fn(Piece) fails E) {
+pub fn check_kind(file: io.File) {
+  kind = file.stat().kind
+  if kind is :folder { fail file.error(:is_folder) }
+
+  // A pipe from an export of this page would wait for our lock, while we waited for the pipe.
+  if kind is not :file { fail file.error(:not_file) }
+}
+
+// Returns the number of rows, including empty ones. A line ends with LF or CR LF, which the last
+// one may lack.
+pub fn each_piece<E>(file: io.File, handle: fn(Piece) fails E) -> Size {
   has_mark =
     file.read_exact(0, byte_order_mark.size) is some(first) and first == byte_order_mark.bytes
   start = if has_mark { byte_order_mark.size } else { 0 }
@@ -39,4 +48,5 @@ pub fn each_piece<E>(file: io.File, handle: fn(Piece) fails E) {
   })
 
   if is_after_cr { fail BadGrid { line_number: row + 1 } }
+  if column > 0 { row + 1 } else { row }
 }

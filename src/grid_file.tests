@@ -6,7 +6,7 @@ with Fs, Disk, FileInfo, FileControl = FakeDisk.new()
 fn rows_of(text: Str) -> List<Text> {
   io.save("grid", text)
   var rows = List<Text>()
-  each_piece(io.open("grid"), piece => {
+  _ = each_piece(io.open("grid"), piece => {
     rows.grow_to(piece.row + 1, "")
     expect piece.column == rows[piece.row].size
     rows[piece.row].add(piece.pixels.utf8_lossy())

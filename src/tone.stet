@@ -1,0 +1,70 @@
+// A screen tone, which is a small grid that repeats over the whole page from its pixel 0 0.
+import io
+import ./bitmap { Bitmap, word_count, words_per_row }
+import ./geometry { Spot, tile_side }
+import ./grid_file
+
+pub const max_side = 1024
+
+// A grid has no rows, too many, or ones that are empty, too long or of different lengths.
+pub data BadTone {}
+
+// Each row is repeated to this many words, so that 64 pixels can be read from any of its columns.
+const row_words = max_side / 64 + 1
+
+type Row = [u64; row_words]
+type Width = Int where 1 <= it <= max_side
+
+pub type Tone { width: Width, rows: List<Row> } where not rows.is_empty()
+
+pub fn Tone.read(file: io.File) -> Tone {
+  grid_file.check_kind(file)
+  var grid = List<List<u8>>()
+  height = grid_file.each_piece(file, piece => {
+    if piece.row >= max_side or piece.column + piece.pixels.size > max_side { fail BadTone {} }
+    grid.grow_to(piece.row + 1, [])
+    grid[piece.row].extend(piece.pixels)
+  })
+
+  if height > grid.size { fail BadTone {} }  // Its last row is empty.
+  Tone.of(grid) else fail BadTone {}
+}
+
+pub fn Tone.of(grid: [List<u8>]) -> Tone? {
+  if not (1 <= grid.size <= max_side) { return none }
+  width = try Width.of(grid[0].size)
+  if grid.any(row => row.size != width) { return none }
+
+  var rows = List<Row>()
+  for row in grid { rows.push(repeated(row)) }
+  Tone { width, rows }
+}
+
+fn repeated(pixels: [u8]) -> Row {
+  require not pixels.is_empty()
+
+  var row = [u64(0); row_words]
+  for at in 0..row_words * 64 {
+    row[at / 64] |= u64(Int(pixels[at % pixels.size] == '#')) << (at % 64)
+  }
+
+  row
+}
+
+// Returns those of the tile's `pixels` that the tone marks.
+pub fn Tone.marked(self, spot: Spot, take pixels: Bitmap) -> Bitmap {
+  for at in 0..word_count {
+    x = spot.column * tile_side + at % words_per_row * 64
+    pixels.words[at] &= @word_from(x, spot.row * tile_side + at / words_per_row)
+  }
+
+  pixels
+}
+
+// Returns the marks for 64 pixels of the page, with the one at `x` in the lowest bit.
+fn Tone.word_from(self, x: Size, y: Size) -> u64 {
+  row = @rows[y % @rows.size]
+  column = x % @width
+  (at, shift) = (column / 64, column % 64)
+  if shift == 0 { row[at] } else { (row[at] >> shift) | (row[at + 1] <<% (64 - shift)) }
+}
