@@ -3,11 +3,13 @@ import ./bitmap { Bitmap }
 import ./canvas { Canvas }
 import ./draw { Pen }
 import ./geometry { Color, Layer, Spot }
+import ./tone { Tone }
 
 pub data Bucket {
   pen: Pen,
   // Ink on these layers stops the fill. If there are none, the pen's color on its own layer does.
   lines: List<Layer> = [],
+  tone: Tone? = none,
 }
 
 // Whether a fill may enter all of a tile's pixels or none, if that's known without a bitmap.
@@ -28,7 +30,7 @@ pub table both(a: Openness, b: Openness) -> Openness {
 
 // Whether painting a pixel is enough to keep the fill from coming back to it.
 pub fn Bucket.closes_its_path(self) -> Bool {
-  @lines.is_empty() or (@pen.color is :ink and @lines.has(@pen.layer))
+  @tone is none and (@lines.is_empty() or (@pen.color is :ink and @lines.has(@pen.layer)))
 }
 
 pub inline fn Bucket.openness(self, edit canvas: Canvas, spot: Spot) -> Openness {
@@ -55,9 +57,11 @@ pub fn Bucket.open_pixels(self, edit canvas: Canvas, spot: Spot) -> Bitmap {
 }
 
 pub fn Bucket.paint(self, edit canvas: Canvas, spot: Spot, pixels: Bitmap) {
-  canvas.paint(spot, pixels, @pen.color)
+  tone = @tone else return canvas.paint(spot, pixels, @pen.color)
+  canvas.paint(spot, tone.marked(spot, pixels), @pen.color)
 }
 
 pub inline fn Bucket.paint_all(self, edit canvas: Canvas, spot: Spot) {
-  canvas.paint_all(spot, @pen.color)
+  if @tone is none { return canvas.paint_all(spot, @pen.color) }
+  @paint(edit canvas, spot, Bitmap.of(canvas.layout.extent(spot).patch()))
 }

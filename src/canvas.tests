@@ -7,6 +7,7 @@ import ./export
 import ./fill
 import ./geometry { Rectangle }
 import ./store
+import ./tone { Tone }
 import ./checksum
 
 with Fs, Disk, FileInfo, FileControl = FakeDisk.new()
@@ -227,4 +228,73 @@ test "a page of 2 by 2 tiles agrees with a plain grid" (seed: u64, is_memory_sho
 test "two layers of 3 by 3 tiles agree with plain grids" (seed: u64, is_memory_short: Bool) {
   set_time_limit(120s)
   compare_with_model(Layout { width: 530, height: 520, layers: 2 }, 12, seed, is_memory_short)
+}
+
+// Finds the whole area first, by filling a copy of what bounds it, and only then paints.
+fn fill_model(
+  edit model: List<Grid>,
+  pen: Pen,
+  lines: [Layer],
+  tone: [List<u8>],
+  start: Point,
+) -> Int {
+  var walls = copy model[pen.layer - 1], changed = 0
+  for at in 0..walls.ink.size {
+    walls.ink[at] = if lines.is_empty() {
+      walls.ink[at] == (pen.color == :ink)
+    } else {
+      lines.any(layer => model[layer - 1].ink[at])
+    }
+  }
+
+  var flooded = copy walls
+  _ = flooded.fill(start, :ink)
+  for at in 0..walls.ink.size {
+    (x, y) = (at % walls.width, at / walls.width)
+    if flooded.ink[at] != walls.ink[at] and tone[y % tone.size][x % tone[0].size] == '#' {
+      changed += model[pen.layer - 1].set(x, y, pen.color)
+    }
+  }
+
+  changed
+}
+
+fn random_tone(edit rng: random.Rng) -> List<List<u8>> {
+  width = 1 + rng.below([3, 70, 1024][rng.below(3)])
+  List.filled_by(1 + rng.below(7), _ => List.filled_by(width, _ => "#."[rng.below(2)]))
+}
+
+test "fills with lines and tones on three layers agree with plain grids" (
+  seed: u64,
+  is_memory_short: Bool,
+) {
+  set_time_limit(120s)
+  layout = Layout { width: 530, height: 270, layers: 3 }
+  store.create("page", layout)
+  memory = if is_memory_short { 30_000 } else { 1 << 20 }
+  var rng = random.new(seed), earlier = List<List<Grid>>()
+  var model = List.filled(layout.layers, Grid.blank(layout))
+  for paint in [Paint.rectangle, :speckles, :line, :line] {
+    pen = Pen { layer: 1 + rng.below(layout.layers), color: :ink }
+    _ = paint_both(edit model[pen.layer - 1], edit rng, paint, pen, 1 << 20)
+  }
+
+  for _ in 0..5 {
+    before = copy model
+    pen = Pen { layer: 1 + rng.below(layout.layers), color: Color.all[rng.below(2)] }
+    lines = List.filled_by(rng.below(3), _ => Layer(1 + rng.below(layout.layers)))
+    has_tone = rng.below(3) > 0
+    grid: List<List<u8>> = if has_tone { random_tone(edit rng) } else { [['#']] }
+    bucket = Bucket { pen, lines, tone: if has_tone { Tone.of(grid) } else { none } }
+    start = model[0].random_point(edit rng)
+    changed = fill_model(edit model, pen, lines, grid, start)
+    expect fill.run("page", memory, bucket, start) == changed
+    expect_page_is(model)
+    if changed > 0 { earlier.push(before) }
+  }
+
+  for before in reverse earlier {
+    expect undo()
+    expect_page_is(before)
+  }
 }

@@ -14,6 +14,7 @@ import ./grid_file { BadGrid }
 import ./layer_list { LayerList }
 import ./scratch { Scratch }
 import ./store { FolderProblem, Mismatch, Store }
+import ./tone { BadTone, Tone }
 import ./work_list { WorkList }
 
 // Keeps a huge black-and-white drawing in the folder PAGE. Pixel 0 0 is at the top left.
@@ -53,6 +54,7 @@ data FillOptions {
   layer: Layer = 1,   // the layer to change
   erase: Bool,        // paint with paper instead of ink
   lines: LayerList?,  // the layers whose ink bounds the area, such as 1,3
+  tone: cli.File?,    // paint only the # of this grid, repeated over the page
 }
 
 data ExportOptions {
@@ -66,7 +68,7 @@ Options is cli.Cli {
   page as "PAGE", memory as "--memory KIB", command as "COMMAND"
 }
 
-FillOptions is cli.Cli { lines as "--lines LIST" }
+FillOptions is cli.Cli { lines as "--lines LIST", tone as "--tone FILE" }
 ExportOptions is cli.Cli { layer as "--layer LIST", format as "--format" }
 
 type NothingToUndo {}
@@ -91,7 +93,11 @@ fn PenOptions.pen(self) -> Pen {
 }
 
 fn FillOptions.bucket(self) -> Bucket {
-  Bucket { pen: PenOptions { layer: @layer, erase: @erase }.pen(), lines: @lines?.layers else [] }
+  Bucket {
+    pen: PenOptions { layer: @layer, erase: @erase }.pen(),
+    lines: @lines?.layers else [],
+    tone: if @tone is some(file) { Tone.read(io.open(file.path())) } else { none },
+  }
 }
 
 fn run(folder: Path, memory: Size, command: Command) {
@@ -163,6 +169,10 @@ fn main() -> u8 {
         io.report(refused, "canvas: that goes outside the page, which is {width} x {height}")
       BadGrid(bad) =>
         io.report(refused, "canvas: line {bad.line_number} of the grid isn't all # and .")
+      BadTone(_) => io.report(
+        refused,
+        "canvas: a tone needs 1 to {tone.max_side} rows, all of one length from 1 to {tone.max_side}",
+      )
       NothingToUndo(_) => io.report(refused, "canvas: there is nothing to undo")
       Damaged(damage) => io.report(file_trouble, "canvas: {damage}")
       Mismatch(mismatch) => io.report(file_trouble, "canvas: {mismatch}")

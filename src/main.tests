@@ -138,6 +138,61 @@ test "a fill stays inside lines on other layers, whatever its own layer holds" w
   })
 }
 
+const bad_tone = "a tone needs 1 to 1024 rows, all of one length from 1 to 1024"
+
+test "a panel with a gap that is closed on a spare layer is toned, filled and scraped"
+    with scenarios {
+  scenarios.run(main, autostart: false, () => {
+    write_file(
+      "art",
+      "##########\n#........#\n#...##...#\n#...##....\n#........#\n#........#\n#########.\n",
+    )
+    write_file("stripes", "###\n...\n.#.\n...\n")
+    write_file("ragged", "#.\n#\n")
+    write_file("bars", "#....\n")
+    expect output_of("new 300 300 --layers 3") == ""
+    expect output_of("draw grid 251 253 art") == "32 pixels changed\n"
+    expect output_of("draw rect 260 256 1 1 --layer 3") == "1 pixel changed\n"
+    expect output_of("fill 252 255 --layer 2 --lines 3,1 --tone stripes") == "12 pixels changed\n"
+    expect output_of("export 250 253 12 7 --layer 1,2") == """
+      .##########.
+      .#.#..#..##.
+      .#...##...#.
+      .#########..
+      .#........#.
+      .#.#..#..##.
+      .#########..
+
+      """
+    expect run_command("page fill 251 253 --layer 2 --lines 1 --tone ragged") == refusal(bad_tone)
+    expect output_of("fill 252 256 --layer 2 --lines 1,3") == "24 pixels changed\n"
+    expect output_of("fill 259 258 --layer 2 --erase --tone bars") == "3 pixels changed\n"
+  })
+}
+
+test "a tone that can't be read fails just as a grid does" with scenarios {
+  with_page(() => {
+    write_file("art/stray", "#.\n#x\n")
+    before = page_files()
+    (file, exit_code) = each(("art", 3), ("missing", 3), ("art/stray", 1))
+    result = run_command("page fill 0 0 --tone {file}")
+    expect result == run_command("page draw grid 0 0 {file}")
+    expect result.exit_code == exit_code and result.stdout == "" and page_files() == before
+  })
+}
+
+test "a tone that changes nothing is no step" with scenarios {
+  with_page(() => {
+    write_file("blank", ".\n")
+    write_file("stripes", ".#\n")
+    expect output_of("fill 0 0 --tone stripes") == "{300 * 300} pixels changed\n"
+    before = page_files()
+    options = each("stripes", "stripes --lines 2", "blank --layer 2", "blank --lines 2 --erase")
+    expect output_of("--memory 0 fill 0 0 --tone {options}") == "0 pixels changed\n"
+    expect page_files() == before
+  })
+}
+
 test "layers are separate, and info counts the tiles of them all" with scenarios {
   with_page(() => {
     _ = output_of("draw rect 0 0 256 257 --layer 2")
@@ -236,6 +291,17 @@ test "whatever fails, a grid is drawn completely or not at all" with scenarios {
   with_drawing(() => {
     write_file("dash", "####\n")
     check_all_or_nothing("page --memory 0 draw grid 254 205 dash", reads: reads)
+  })
+}
+
+test "whatever fails, a tone is laid completely or not at all" with scenarios {
+  set_time_limit(120s)
+  with_drawing(() => {
+    write_file("stripes", "#\n.\n")
+    check_all_or_nothing("page --memory 0 fill 599 299 --layer 2 --lines 1 --tone stripes", reads: [
+      "page export 0 200 600 100 --layer 1,2",
+      "page info",
+    ])
   })
 }
 
