@@ -6,6 +6,9 @@ import subprocess
 
 MAX_MEGABYTES = 24  # Each page's text takes over 30 MB.
 
+with open("checks", "w") as tone:
+    tone.write("#.\n.#\n")
+
 for width, height in [(32_000_000, 1), (1, 16_000_000), (6000, 6000)]:
     page = f"{width}x{height}"
 
@@ -28,3 +31,4 @@ for width, height in [(32_000_000, 1), (1, 16_000_000), (6000, 6000)]:
     assert run("undo") == "undone, 2 steps left\n"
     assert run("draw", "grid", 0, 0, "grid") == f"{area} pixels changed\n"
     assert "tiles: 0 blank" in run("info")
+    assert run("fill", 0, 0, "--erase", "--tone", "checks") == f"{area // 2} pixels changed\n"

@@ -26,8 +26,15 @@ expect 'undone, 3 steps left' undo
 expect 'undone, 2 steps left' undo
 expect '######' export $((last - 5)) $last 6 1 $top
 expect '......' export $((last - 5)) $last 6 1
+expect '1 pixel changed' draw rect $((last - 5)) $last 1 1 --layer 2
+expect '6 pixels changed' draw rect $((last - 5)) $((last - 1)) 6 1 --layer 65534
+expect '4 pixels changed' fill $last $last --lines 65534,2 --tone grid
+expect '###.##' export $((last - 5)) $last 6 1 --layer 1,2
 
 code=0
 echo '#' | "$PROGRAM" page draw grid 0 0 /dev/stdin 2> err || code=$?
 [ "$code" = 3 ] || { echo "a grid from a pipe gave exit code $code, and not 3"; exit 1; }
+code=0
+echo '#' | "$PROGRAM" page fill $last $last --erase --tone /dev/stdin 2> err || code=$?
+[ "$code" = 3 ] || { echo "a tone from a pipe gave exit code $code, and not 3"; exit 1; }
 expect '.' export 0 0 1 1
