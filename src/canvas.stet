@@ -3,7 +3,7 @@ import io
 import ./bitmap { Bitmap }
 import ./directory { Census }
 import ./geometry { Color, Layer, Layout, Point, Spot }
-import ./picture { Picture }
+import ./picture { Picture, Pixel }
 import ./scratch { Scratch }
 import ./space { Backing, Space }
 import ./store { Store, contents_size }
@@ -71,6 +71,11 @@ pub fn open_to_read(folder: Path, memory: Size) -> Canvas {
 
 // A blank canvas that is no part of the page in `folder`, and is gone once it's dropped.
 pub fn open_scratch(folder: Path, layout: Layout, memory: Size) -> Canvas {
+  claim if succeeds {
+    result.layout == layout
+      and every pixel: Pixel { not result.picture(Picture.blank()).has(pixel) }
+  }
+
   Canvas.new(:scratch(Scratch.new(folder, layout)), memory)
 }
 
