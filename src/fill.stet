@@ -15,14 +15,12 @@ import ./tile
 import ./work_list { Crossing, WorkList }
 
 // A fill that has been asked for. What it should do is defined here without regard to tiles.
-spec data Job { layout: Layout, before: Picture, color: Color, start: Pixel }
+spec data Job { layout: Layout, before: Picture, bucket: Bucket, start: Pixel }
 
 spec fn Job.is_open(self, pixel: Pixel) -> Bool {
-  pixel.is_on(@layout) and @before.has(pixel) != (@color is :ink)
-}
-
-spec fn Job.has_changed(self, now: Picture, pixel: Pixel) -> Bool {
-  now.has(pixel) != @before.has(pixel)
+  pixel.is_on(@layout)
+    and pixel.spot.layer == @bucket.pen.layer
+    and @bucket.may_enter(@before, pixel)
 }
 
 // Whether the region has each open pixel that is the start, or touches one of its own.
@@ -40,20 +38,16 @@ spec fn Job.is_connected(self, pixel: Pixel) -> Bool {
   @is_open(pixel) and every region: Picture { region.has(pixel) or not @is_enclosed_by(region) }
 }
 
-// Whether only connected pixels have changed, and the change leaves none of those out: it has the
-// start, and each open pixel that touches a changed one.
+// Whether the bucket was used on each connected pixel, and no other has changed.
 spec fn Job.is_done(self, now: Picture) -> Bool {
-  (every pixel: Pixel { @is_connected(pixel) or not @has_changed(now, pixel) })
-    and (@has_changed(now, @start) or not @is_open(@start))
-    and every from: Pixel {
-      every to: Pixel {
-        if @has_changed(now, from) and from.touches(to) and @is_open(to) { @has_changed(now, to) }
-      }
-    }
+  every pixel: Pixel {
+    now.has(pixel)
+      == if @is_connected(pixel) { @bucket.leaves_ink(@before, pixel) } else { @before.has(pixel) }
+  }
 }
 
-spec fn job_for(layout: Layout, before: Picture, pen: Pen, start: Point) -> Job {
-  Job { layout, before, color: pen.color, start: Pixel.at(pen.layer, start) }
+spec fn job_for(layout: Layout, before: Picture, bucket: Bucket, start: Point) -> Job {
+  Job { layout, before, bucket, start: Pixel.at(bucket.pen.layer, start) }
 }
 
 // Fills from `start` as one step of the page in `folder`, and returns how many pixels changed.
@@ -69,55 +63,64 @@ pub fn run(folder: Path, memory: Size, bucket: Bucket, start: Point) -> Int {
 // Paints the pixels that can be reached from `start` by steps up, down, left and right, without
 // meeting one that stops the area's bucket.
 fn fill(edit canvas: Canvas, edit area: Area, start: Point, edit work: WorkList) {
-  proved require work.pending().is_empty()
-  spec pen = old area.bucket.pen
+  proved require work.pending().is_empty() and area.is_new(canvas.layout)
 
-  // Of all the pixels on all the layers, exactly the connected ones change.
-  // - It supposes that tiles and crossings that went to disk came back as they were saved.
+  // Of all the pixels on all the layers, exactly the connected ones that the tone marks are
+  // painted.
+  // - It supposes that tiles, marks and crossings that went to disk came back as they were saved.
   claim every page: Picture {
-    job = job_for(old canvas.layout, (old canvas).picture(page), pen, start)
-    if succeeds and canvas.began_as(page) and work.is_intact() { job.is_done(canvas.picture(page)) }
+    job = job_for(old canvas.layout, (old canvas).picture(page), old area.bucket, start)
+    if succeeds and canvas.began_as(page) and area.is_intact() and work.is_intact() {
+      job.is_done(canvas.picture(page))
+    }
   }
 
   canvas.layout.check_point(area.bucket.pen.layer, start)
   for layer in area.bucket.lines { canvas.layout.check_point(layer, start) }
   begin(edit canvas, edit area, start, edit work)
   loop {
-    invariant is_filling(old canvas, pen, start, canvas, work)
+    invariant stage(canvas, area, work).is_filling(old stage(canvas, area, work), start)
 
     if not take_crossing(edit canvas, edit area, edit work) { break }
   }
+
+  proof has_ended(old stage(canvas, area, work), start, stage(canvas, area, work))
 }
 
 fn begin(edit canvas: Canvas, edit area: Area, start: Point, edit work: WorkList) {
-  proved require work.pending().is_empty()
-  claim if succeeds { is_filling(old canvas, area.bucket.pen, start, canvas, work) }
+  proved require work.pending().is_empty() and area.is_new(canvas.layout)
+  claim if succeeds {
+    stage(canvas, area, work).is_filling(old stage(canvas, area, work), start)
+  }
 
   var seeds = Bitmap.empty()
   seeds.add(start.x % tile_side, start.y % tile_side)
-  pen = area.bucket.pen
-  spot = start.spot(pen.layer)
+  spot = start.spot(area.bucket.pen.layer)
   painted = fill_tile(edit canvas, edit area, spot, seeds)
   leave_tile(edit work, canvas.layout, spot, painted)
 
-  spec visit = Visit { layout: canvas.layout, color: pen.color, spot, seeds, painted }
-  proof has_begun(visit, old canvas, pen, start, canvas, work)
+  spec visit = Visit { spot, seeds, painted }
+  proof has_begun(visit, start, old stage(canvas, area, work), stage(canvas, area, work))
 }
 
 // Carries the fill over one crossing from the work list. Returns false if there was none.
 fn take_crossing(edit canvas: Canvas, edit area: Area, edit work: WorkList) -> Bool {
-  spec color = old area.bucket.pen.color
-  claim if succeeds { keeps_filling(color, old canvas, old work, canvas, work) }
+  proved require area.suits(canvas.layout)
+  claim if succeeds {
+    stage(canvas, area, work).keeps_filling(old stage(canvas, area, work))
+  }
+
   claim if succeeds and work.is_intact() { result or work.pending().is_empty() }
 
   crossing = work.pop() else return false
   Crossing { spot, side, pixels } = crossing
   openness = area.openness(edit canvas, spot)
   if openness is :closed {
-    proof has_skipped(color, crossing, old canvas, old work, canvas, work)
+    proof has_skipped(crossing, old stage(canvas, area, work), stage(canvas, area, work))
     return true
   }
 
+  spec popped = stage(canvas, area, work)
   painted = if openness is :unknown {
     fill_tile(edit canvas, edit area, spot, pixels.to_bitmap(side))
   } else {
@@ -127,36 +130,47 @@ fn take_crossing(edit canvas: Canvas, edit area: Area, edit work: WorkList) -> B
   // There's no need to go back to the pixels that the fill came from.
   var exits = copy painted
   exits[Int(side)] = painted[Int(side)].without(pixels)
-  spec rest = work.pending()
   leave_tile(edit work, canvas.layout, spot, exits)
 
-  spec visit = Visit { layout: canvas.layout, color, spot, seeds: pixels.to_bitmap(side), painted }
-  proof has_crossed(visit, crossing, exits, rest, old canvas, old work, canvas, work)
+  spec visit = Visit { spot, seeds: pixels.to_bitmap(side), painted }
+  proof has_crossed(
+    visit,
+    crossing,
+    exits,
+    old stage(canvas, area, work),
+    popped,
+    stage(canvas, area, work),
+  )
   true
 }
 
 // Fills within one tile, and returns the pixels that it reached along each side.
 fn fill_tile(edit canvas: Canvas, edit area: Area, spot: Spot, seeds: Bitmap) -> [Border; 4] {
-  spec color = old area.bucket.pen.color
+  proved require area.suits(canvas.layout)
   claim if succeeds {
-    visit = Visit { layout: canvas.layout, color, spot, seeds, painted: result }
-    visit.is_made(old canvas, canvas)
+    visit = Visit { spot, seeds, painted: result }
+    visit.is_made(old canvas, old area, canvas, area)
   }
 
   open = area.open_pixels(edit canvas, spot)
   reached = flood.connected(open, seeds)
+  spec was = canvas
+  spec earlier = area
   area.add(edit canvas, spot, reached)
   painted = for_each_side(side => Border.of(reached, side))
 
-  spec visit = Visit { layout: canvas.layout, color, spot, seeds, painted }
-  proof has_flooded(visit, open, reached, old canvas, canvas)
+  spec visit = Visit { spot, seeds, painted }
+  proof has_flooded(visit, open, reached, was, earlier, canvas, area)
   painted
 }
 
 // The same for a tile that is all open, where any seed would reach every pixel.
 inline fn fill_plain_tile(edit canvas: Canvas, edit area: Area, spot: Spot) -> [Border; 4] {
-  spec color = old area.bucket.pen.color
-  claim if succeeds { paints_whole_tile(color, spot, result, old canvas, canvas) }
+  proved require area.suits(canvas.layout)
+  claim canvas.follows(old canvas) and area.follows(old area)
+  claim if succeeds {
+    takes_whole_tile(spot, result, old canvas, old area, canvas, area)
+  }
 
   extent = canvas.layout.extent(spot)
   area.add_all(edit canvas, spot)

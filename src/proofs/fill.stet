@@ -1,12 +1,13 @@
 // Why flooding one tile at a time fills exactly the connected pixels of the whole page.
+// The pictures here and in fill_tile.stet have ink at the pixels that the fill has reached.
 part of fill
 
-// What holds between two tiles: nothing wrong has been painted, and wherever the fill has yet to
+// What holds between two tiles: nothing wrong has been reached, and wherever the fill has yet to
 // spread, a crossing leads there.
 spec fn Job.is_underway(self, now: Picture, pending: [Crossing]) -> Bool {
   opaque
   @is_sound(now)
-    and (@has_changed(now, @start) or not @is_open(@start))
+    and (now.has(@start) or not @is_open(@start))
     and (every crossing: Crossing { @is_earned(now, crossing) or not pending.has(crossing) })
     and every from: Pixel {
       every to: Pixel { is_awaited(pending, to) or not @is_frontier(now, from, to) }
@@ -15,20 +16,20 @@ spec fn Job.is_underway(self, now: Picture, pending: [Crossing]) -> Bool {
 
 spec fn Job.is_sound(self, now: Picture) -> Bool {
   every pixel: Pixel {
-    if @has_changed(now, pixel) { @is_open(pixel) and @is_connected(pixel) }
+    if now.has(pixel) { @is_open(pixel) and @is_connected(pixel) }
   }
 }
 
 spec fn Job.is_frontier(self, now: Picture, from: Pixel, to: Pixel) -> Bool {
-  @has_changed(now, from) and from.touches(to) and @is_open(to) and not @has_changed(now, to)
+  now.has(from) and from.touches(to) and @is_open(to) and not now.has(to)
 }
 
-// Whether it leads somewhere, and only to pixels of the page that have a painted one behind them.
+// Whether it leads somewhere, and only to pixels of the page that have a reached one behind them.
 spec fn Job.is_earned(self, now: Picture, crossing: Crossing) -> Bool {
   opaque
   not crossing.pixels.is_empty() and every to: Pixel {
     if leads_to(crossing, to) {
-      to.is_on(@layout) and beyond(to, crossing.side) is some(from) and @has_changed(now, from)
+      to.is_on(@layout) and beyond(to, crossing.side) is some(from) and now.has(from)
     }
   }
 }
@@ -78,29 +79,26 @@ proof fn connects(job: Job, from: Pixel, to: Pixel) {
 }
 
 proof fn stays_sound(job: Job, visit: Visit, before: Picture, after: Picture) {
-  require job.layout == visit.layout, job.color == visit.color
-  require job.is_sound(before), visit.floods(before, after)
+  require job.is_sound(before), visit.floods(job, before, after)
   require every seed: Pixel {
     if visit.is_seed(seed) and job.is_open(seed) { job.is_connected(seed) }
   }
 
   claim job.is_sound(after)
-  claim every pixel: Pixel {
-    job.has_changed(after, pixel) or not job.has_changed(before, pixel)
-  }
+  claim every pixel: Pixel { after.has(pixel) or not before.has(pixel) }
 
   claim every seed: Pixel {
-    if visit.is_seed(seed) and job.is_open(seed) { job.has_changed(after, seed) }
+    if visit.is_seed(seed) and job.is_open(seed) { after.has(seed) }
   }
 
-  unfold visit.floods(before, after)
+  unfold visit.floods(job, before, after)
   prove every region: Picture {
-    if job.is_enclosed_by(region) { visit.is_enclosed_by(before, region) }
+    if job.is_enclosed_by(region) { visit.is_enclosed_by(job, before, region) }
   }
 }
 
-// Whether the exits have only pixels that were just painted, and leave out none of those unless the
-// pixel beyond it had been painted already.
+// Whether the exits have only pixels that were just reached, and leave out none of those unless the
+// pixel beyond it had been reached already.
 spec fn Job.may_leave_by(
   self,
   exits: [Border; 4],
@@ -115,7 +113,7 @@ spec fn Job.may_leave_by(
           differs(before, after, pixel)
         } else {
           not differs(before, after, pixel)
-            or (beyond(pixel, side) is some(next) and @has_changed(before, next))
+            or (beyond(pixel, side) is some(next) and before.has(next))
         }
       }
     }
@@ -132,7 +130,7 @@ proof fn earns_an_exit(
 ) {
   require job.may_leave_by(exits, spot, before, after), is_exit(crossing, job.layout, spot, exits)
   require every pixel: Pixel {
-    if differs(before, after, pixel) { job.has_changed(after, pixel) and pixel.is_on(job.layout) }
+    if differs(before, after, pixel) { after.has(pixel) and pixel.is_on(job.layout) }
   }
 
   claim job.is_earned(after, crossing)
@@ -140,9 +138,7 @@ proof fn earns_an_exit(
   side = border.opposite(crossing.side)
   prove every to: Pixel {
     if leads_to(crossing, to) {
-      to.is_on(job.layout)
-        and beyond(to, crossing.side) is some(from)
-        and job.has_changed(after, from)
+      to.is_on(job.layout) and beyond(to, crossing.side) is some(from) and after.has(from)
     }
   } by {
     prove beyond(to, crossing.side) is not none
@@ -168,7 +164,7 @@ proof fn finds_an_exit(
   require job.may_leave_by(exits, from.spot, before, after),
     adds_exits(rest, pending, job.layout, from.spot, exits)
   require differs(before, after, from), from.touches(to), from.spot != to.spot
-  require to.is_on(job.layout), not job.has_changed(before, to)
+  require to.is_on(job.layout), not before.has(to)
   claim is_awaited(pending, to)
 
   side = side_toward(from, to)
@@ -194,15 +190,12 @@ proof fn advances(
   rest: [Crossing],
   pending: [Crossing],
 ) {
-  require job.layout == visit.layout, job.color == visit.color
-  require job.is_sound(before), visit.floods(before, after)
+  require job.is_sound(before), visit.floods(job, before, after)
   require every seed: Pixel {
     if visit.is_seed(seed) and job.is_open(seed) { job.is_connected(seed) }
   }
 
-  require job.has_changed(before, job.start)
-    or not job.is_open(job.start)
-    or visit.is_seed(job.start)
+  require before.has(job.start) or not job.is_open(job.start) or visit.is_seed(job.start)
   require every crossing: Crossing { job.is_earned(before, crossing) or not rest.has(crossing) }
   require every from: Pixel {
     every to: Pixel {
@@ -228,7 +221,7 @@ proof fn advances(
       if job.is_frontier(after, from, to) { is_awaited(pending, to) }
     }
   } by {
-    if not job.has_changed(before, from) {
+    if not before.has(from) {
       // The flood left nothing out of its own tile, so what remains is across a border.
       prove from.spot == visit.spot and to.spot != visit.spot
       finds_an_exit(job, exits, before, after, rest, pending, from, to)
@@ -236,13 +229,14 @@ proof fn advances(
   }
 }
 
-proof fn begins(job: Job, visit: Visit, after: Picture, pending: [Crossing]) {
-  require job.layout == visit.layout, job.color == visit.color, visit.floods(job.before, after)
+proof fn begins(job: Job, visit: Visit, before: Picture, after: Picture, pending: [Crossing]) {
+  require visit.floods(job, before, after)
+  require every pixel: Pixel { not before.has(pixel) }
   require every pixel: Pixel { visit.is_seed(pixel) == (pixel == job.start) }
   require adds_exits([], pending, job.layout, visit.spot, visit.painted)
   claim job.is_underway(after, pending)
 
-  advances(job, visit, visit.painted, job.before, after, [], pending)
+  advances(job, visit, visit.painted, before, after, [], pending)
 }
 
 spec fn is_popped(crossing: Crossing, was_pending: [Crossing], rest: [Crossing]) -> Bool {
@@ -251,7 +245,7 @@ spec fn is_popped(crossing: Crossing, was_pending: [Crossing], rest: [Crossing])
   }
 }
 
-// A crossing into a tile that has only the pen's color can be dropped.
+// A crossing into a tile that has no open pixel left can be dropped.
 proof fn skips(
   job: Job,
   now: Picture,
@@ -259,10 +253,11 @@ proof fn skips(
   was_pending: [Crossing],
   rest: [Crossing],
 ) {
-  require job.is_underway(now, was_pending),
-    is_popped(crossing, was_pending, rest),
-    job.layout.has(crossing.spot)
-  require tile.shows_only(now.ink(crossing.spot), job.layout.extent(crossing.spot), job.color)
+  require job.is_underway(now, was_pending), is_popped(crossing, was_pending, rest)
+  require every pixel: Pixel {
+    if pixel.spot == crossing.spot and job.is_open(pixel) { now.has(pixel) }
+  }
+
   claim job.is_underway(now, rest)
 }
 
@@ -271,6 +266,7 @@ proof fn has_a_seed(job: Job, visit: Visit, now: Picture, crossing: Crossing, pe
   require job.is_underway(now, pending), pending.has(crossing)
   require every pixel: Pixel { visit.is_seed(pixel) == leads_to(crossing, pixel) }
   claim any seed: Pixel { visit.is_seed(seed) and seed.is_on(job.layout) }
+  claim crossing.spot.layer == job.bucket.pen.layer
 
   prove job.is_earned(now, crossing) by { unfold job.is_underway(now, pending) }
 
@@ -309,10 +305,10 @@ proof fn crosses(
   rest: [Crossing],
   pending: [Crossing],
 ) {
-  require job.layout == visit.layout, job.color == visit.color, visit.comes_by(crossing, exits)
+  require visit.comes_by(crossing, exits)
   require job.is_underway(before, was_pending),
     is_popped(crossing, was_pending, rest),
-    visit.floods(before, after)
+    visit.floods(job, before, after)
   require adds_exits(rest, pending, job.layout, visit.spot, exits)
   claim job.is_underway(after, pending)
 
@@ -324,4 +320,12 @@ proof fn crosses(
   }
 
   advances(job, visit, exits, before, after, rest, pending)
+}
+
+proof fn ends(job: Job, now: Picture, pending: [Crossing]) {
+  require job.is_underway(now, pending), pending.is_empty()
+  claim every pixel: Pixel { now.has(pixel) == job.is_connected(pixel) }
+
+  unfold job.is_underway(now, pending)
+  prove job.is_enclosed_by(now)
 }

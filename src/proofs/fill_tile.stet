@@ -1,23 +1,26 @@
-// What one visit to a tile does to the page, whether it floods a bitmap or paints a plain tile.
+// What one visit to a tile adds to the area, whether it floods a bitmap or takes a plain tile.
 part of fill
 
-spec data Visit { layout: Layout, color: Color, spot: Spot, seeds: Bitmap, painted: [Border; 4] }
+spec data Visit { spot: Spot, seeds: Bitmap, painted: [Border; 4] }
 
-spec fn Visit.is_open(self, before: Picture, pixel: Pixel) -> Bool {
-  pixel.spot == @spot and pixel.is_on(@layout) and before.has(pixel) != (@color is :ink)
+spec fn Visit.is_open(self, job: Job, before: Picture, pixel: Pixel) -> Bool {
+  pixel.spot == @spot and job.is_open(pixel) and not before.has(pixel)
 }
 
 spec fn Visit.is_seed(self, pixel: Pixel) -> Bool {
   pixel.spot == @spot and is_in(@seeds, pixel.x, pixel.y)
 }
 
-spec fn Visit.is_enclosed_by(self, before: Picture, region: Picture) -> Bool {
+spec fn Visit.is_enclosed_by(self, job: Job, before: Picture, region: Picture) -> Bool {
   (every pixel: Pixel {
-    if @is_seed(pixel) and @is_open(before, pixel) { region.has(pixel) }
+    if @is_seed(pixel) and @is_open(job, before, pixel) { region.has(pixel) }
   })
     and every from: Pixel {
       every to: Pixel {
-        if from.spot == @spot and region.has(from) and from.touches(to) and @is_open(before, to) {
+        if from.spot == @spot
+            and region.has(from)
+            and from.touches(to)
+            and @is_open(job, before, to) {
           region.has(to)
         }
       }
@@ -25,24 +28,24 @@ spec fn Visit.is_enclosed_by(self, before: Picture, region: Picture) -> Bool {
 }
 
 // Whether it changed just the tile's pixels that are connected to its seeds, and noted its borders.
-spec fn Visit.floods(self, before: Picture, after: Picture) -> Bool {
+spec fn Visit.floods(self, job: Job, before: Picture, after: Picture) -> Bool {
   opaque
   (every pixel: Pixel {
     if differs(before, after, pixel) {
-      @is_open(before, pixel)
+      @is_open(job, before, pixel)
     } else {
-      not (@is_seed(pixel) and @is_open(before, pixel))
+      not (@is_seed(pixel) and @is_open(job, before, pixel))
     }
   })
     and (every from: Pixel {
       every to: Pixel {
-        if differs(before, after, from) and from.touches(to) and @is_open(before, to) {
+        if differs(before, after, from) and from.touches(to) and @is_open(job, before, to) {
           differs(before, after, to)
         }
       }
     })
     and (every region: Picture {
-      if @is_enclosed_by(before, region) {
+      if @is_enclosed_by(job, before, region) {
         every pixel: Pixel { region.has(pixel) or not differs(before, after, pixel) }
       }
     })
@@ -70,20 +73,30 @@ spec fn has_borders(painted: [Border; 4], pixels: Bitmap) -> Bool {
   }
 }
 
-spec fn Visit.enters_plain_tile(self, before: Picture) -> Bool {
-  @layout.has(@spot)
-    and tile.shows_only(before.ink(@spot), @layout.extent(@spot), @color.opposite())
-    and any seed: Pixel { @is_seed(seed) and seed.is_on(@layout) }
+spec fn Visit.enters_plain_tile(self, job: Job, before: Picture) -> Bool {
+  job.layout.has(@spot)
+    and (every pixel: Pixel {
+      @is_open(job, before, pixel) == (pixel.spot == @spot and pixel.is_on(job.layout))
+    })
+    and any seed: Pixel { @is_seed(seed) and seed.is_on(job.layout) }
 }
 
-// Whether `open` was read from the picture before, and `reached` was painted to make the one after.
-spec fn Visit.paints(self, open: Bitmap, reached: Bitmap, before: Picture, after: Picture) -> Bool {
-  @layout.has(@spot)
-    and tile.shows_at(before.ink(@spot), @layout.extent(@spot), open, @color.opposite())
-    and after.is_painted(before, @spot, reached, @color)
+// Whether `open` has the open pixels, and `reached` was added to make the picture after.
+spec fn Visit.paints(
+  self,
+  job: Job,
+  open: Bitmap,
+  reached: Bitmap,
+  before: Picture,
+  after: Picture,
+) -> Bool {
+  (every pixel: Pixel {
+    @is_open(job, before, pixel) == (pixel.spot == @spot and is_in(open, pixel.x, pixel.y))
+  }) and after.is_painted(before, @spot, reached, :ink)
 }
 
 proof fn floods_a_tile(
+  job: Job,
   visit: Visit,
   open: Bitmap,
   reached: Bitmap,
@@ -91,38 +104,40 @@ proof fn floods_a_tile(
   after: Picture,
 ) {
   require flood.is_flood(reached, open, visit.seeds), has_borders(visit.painted, reached)
-  require visit.paints(open, reached, before, after)
-  claim visit.floods(before, after)
+  require visit.paints(job, open, reached, before, after)
+  claim visit.floods(job, before, after)
 
   prove every pixel: Pixel {
     differs(before, after, pixel) == (pixel.spot == visit.spot and is_in(reached, pixel.x, pixel.y))
   }
 
   prove every pixel: Pixel {
-    visit.is_open(before, pixel) == (pixel.spot == visit.spot and is_in(open, pixel.x, pixel.y))
+    visit.is_open(job, before, pixel)
+      == (pixel.spot == visit.spot and is_in(open, pixel.x, pixel.y))
   }
 
   prove every region: Picture {
-    if visit.is_enclosed_by(before, region) {
+    if visit.is_enclosed_by(job, before, region) {
       flood.leaves_nothing_out(region.ink(visit.spot), open, visit.seeds)
     }
   } by {
-    encloses_a_tile(visit, open, before, region)
+    encloses_a_tile(job, visit, open, before, region)
   }
 
   prove every from: Pixel {
     every to: Pixel {
-      if differs(before, after, from) and from.touches(to) and visit.is_open(before, to) {
+      if differs(before, after, from) and from.touches(to) and visit.is_open(job, before, to) {
         differs(before, after, to)
       }
     }
   }
 }
 
-proof fn encloses_a_tile(visit: Visit, open: Bitmap, before: Picture, region: Picture) {
-  require visit.is_enclosed_by(before, region)
+proof fn encloses_a_tile(job: Job, visit: Visit, open: Bitmap, before: Picture, region: Picture) {
+  require visit.is_enclosed_by(job, before, region)
   require every pixel: Pixel {
-    visit.is_open(before, pixel) == (pixel.spot == visit.spot and is_in(open, pixel.x, pixel.y))
+    visit.is_open(job, before, pixel)
+      == (pixel.spot == visit.spot and is_in(open, pixel.x, pixel.y))
   }
 
   claim flood.leaves_nothing_out(region.ink(visit.spot), open, visit.seeds)
@@ -136,50 +151,54 @@ proof fn encloses_a_tile(visit: Visit, open: Bitmap, before: Picture, region: Pi
     }
   } by {
     to = Pixel { spot: visit.spot, x, y }
-    prove visit.is_open(before, to)
+    prove visit.is_open(job, before, to)
     if is_in(ink, x - 1, y) {
-      spreads_in_tile(visit, before, region, Pixel { ..to, x: x - 1 }, to)
+      spreads_in_tile(job, visit, before, region, Pixel { ..to, x: x - 1 }, to)
     }
 
     if is_in(ink, x + 1, y) {
-      spreads_in_tile(visit, before, region, Pixel { ..to, x: x + 1 }, to)
+      spreads_in_tile(job, visit, before, region, Pixel { ..to, x: x + 1 }, to)
     }
 
     if is_in(ink, x, y - 1) {
-      spreads_in_tile(visit, before, region, Pixel { ..to, y: y - 1 }, to)
+      spreads_in_tile(job, visit, before, region, Pixel { ..to, y: y - 1 }, to)
     }
 
     if is_in(ink, x, y + 1) {
-      spreads_in_tile(visit, before, region, Pixel { ..to, y: y + 1 }, to)
+      spreads_in_tile(job, visit, before, region, Pixel { ..to, y: y + 1 }, to)
     }
 
     prove region.has(to)
   }
 }
 
-proof fn spreads_in_tile(visit: Visit, before: Picture, region: Picture, from: Pixel, to: Pixel) {
-  require visit.is_enclosed_by(before, region), visit.is_open(before, to)
+proof fn spreads_in_tile(
+  job: Job,
+  visit: Visit,
+  before: Picture,
+  region: Picture,
+  from: Pixel,
+  to: Pixel,
+) {
+  require visit.is_enclosed_by(job, before, region), visit.is_open(job, before, to)
   require from.spot == visit.spot, region.has(from), from.touches(to)
   claim region.has(to)
 }
 
-proof fn floods_a_plain_tile(visit: Visit, before: Picture, after: Picture) {
-  require visit.enters_plain_tile(before)
+proof fn floods_a_plain_tile(job: Job, visit: Visit, before: Picture, after: Picture) {
+  require visit.enters_plain_tile(job, before)
 
-  spec whole = Bitmap.of(visit.layout.extent(visit.spot).patch())
+  spec whole = Bitmap.of(job.layout.extent(visit.spot).patch())
 
-  require has_borders(visit.painted, whole),
-    after.is_painted(before, visit.spot, whole, visit.color)
+  require has_borders(visit.painted, whole), after.is_painted(before, visit.spot, whole, :ink)
 
-  claim visit.floods(before, after)
+  claim visit.floods(job, before, after)
 
   prove every seed: Pixel {
-    if visit.is_seed(seed) and seed.is_on(visit.layout) {
-      flood.is_flood(whole, whole, visit.seeds)
-    }
+    if visit.is_seed(seed) and seed.is_on(job.layout) { flood.is_flood(whole, whole, visit.seeds) }
   } by {
-    flood.floods_an_open_tile(visit.layout.extent(visit.spot), visit.seeds, seed.x, seed.y)
+    flood.floods_an_open_tile(job.layout.extent(visit.spot), visit.seeds, seed.x, seed.y)
   }
 
-  floods_a_tile(visit, whole, whole, before, after)
+  floods_a_tile(job, visit, whole, whole, before, after)
 }
