@@ -96,7 +96,6 @@ pub inline fn Bucket.openness(self, edit canvas: Canvas, spot: Spot) -> Openness
 
   var openness = Openness.open
   for done, layer in @lines {
-    invariant canvas.looks_like(old canvas)
     invariant every page: Picture {
       every pixel: Pixel {
         if canvas.began_as(page) and pixel.spot == spot and pixel.is_on(canvas.layout) {
@@ -130,7 +129,6 @@ pub fn Bucket.open_pixels(self, edit canvas: Canvas, spot: Spot) -> Bitmap {
 
   var open = Bitmap.of(canvas.layout.extent(spot).patch())
   for done, layer in @lines {
-    invariant canvas.looks_like(old canvas) and fits(open, canvas.layout.extent(spot))
     invariant every page: Picture {
       every pixel: Pixel {
         if canvas.began_as(page) and pixel.spot == spot and pixel.is_on(canvas.layout) {

@@ -7,11 +7,9 @@ import ./bitmap { Bitmap, is_in }
 import ./border { Border, Side }
 import ./bucket { Bucket }
 import ./canvas { Canvas }
-import ./draw { Pen }
 import ./flood
-import ./geometry { Color, Layout, Point, Spot, TileIndex, tile_side }
+import ./geometry { Layout, Point, Spot, TileIndex, tile_side }
 import ./picture { Picture, Pixel }
-import ./tile
 import ./work_list { Crossing, WorkList }
 
 // A fill that has been asked for. What it should do is defined here without regard to tiles.
@@ -65,8 +63,7 @@ pub fn run(folder: Path, memory: Size, bucket: Bucket, start: Point) -> Int {
 fn fill(edit canvas: Canvas, edit area: Area, start: Point, edit work: WorkList) {
   proved require work.pending().is_empty() and area.is_new(canvas.layout)
 
-  // Of all the pixels on all the layers, exactly the connected ones that the tone marks are
-  // painted.
+  // Of all the pixels on all the layers, just the connected ones that the tone marks are painted.
   // - It supposes that tiles, marks and crossings that went to disk came back as they were saved.
   claim every page: Picture {
     job = job_for(old canvas.layout, (old canvas).picture(page), old area.bucket, start)

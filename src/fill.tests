@@ -1,10 +1,11 @@
 import system { FakeDisk }
-import ./geometry { Rectangle }
+import ./geometry { Color, Rectangle }
 import ./store
+import ./draw
 
 with Fs, Disk, FileInfo, FileControl = FakeDisk.new()
 
-const ink = Pen { layer: 1, color: :ink }
+const ink = draw.Pen { layer: 1, color: :ink }
 
 fn fill_from(start: Point, memory: Size) -> Int { run("page", memory, Bucket { pen: ink }, start) }
 
@@ -55,6 +56,7 @@ test "a fill around an island ends, even if it changes nothing" {
     (1, Color.paper, 0),
     (1, Color.ink, around),
   ] {
-    expect run("page", memory, Bucket { pen: Pen { layer, color }, lines: [1] }, start) == changed
+    expect run("page", memory, Bucket { pen: draw.Pen { layer, color }, lines: [1] }, start)
+      == changed
   }
 }

@@ -45,7 +45,7 @@ pub proof fn tiles_have_entries_apart(tree: Tree, layout: Layout, a: Spot, b: Sp
     (first - second).abs() >= 8
   }
 
-  numbers_differ(layout, a, b)
+  numbers_differ(layout, a, b)  // Each tile has a number of its own.
   number_fits_depth(layout, a)
   number_fits_depth(layout, b)  // So the numbers differ in a byte that their paths use.
   paths_stay_apart(tree, depth(layout), 0, tile_number(layout, a), tile_number(layout, b))

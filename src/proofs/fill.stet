@@ -91,7 +91,6 @@ proof fn stays_sound(job: Job, visit: Visit, before: Picture, after: Picture) {
     if visit.is_seed(seed) and job.is_open(seed) { after.has(seed) }
   }
 
-  unfold visit.floods(job, before, after)
   prove every region: Picture {
     if job.is_enclosed_by(region) { visit.is_enclosed_by(job, before, region) }
   }
@@ -326,6 +325,5 @@ proof fn ends(job: Job, now: Picture, pending: [Crossing]) {
   require job.is_underway(now, pending), pending.is_empty()
   claim every pixel: Pixel { now.has(pixel) == job.is_connected(pixel) }
 
-  unfold job.is_underway(now, pending)
   prove job.is_enclosed_by(now)
 }

@@ -96,7 +96,6 @@ proof fn has_flooded(
       }
     }
   } by {
-    prove earlier.is_in_step(job.before, was, page)
     floods_a_tile(job, visit, open, reached, earlier.reached, area.reached)
   }
 }
@@ -133,7 +132,6 @@ proof fn has_skipped(crossing: Crossing, was: Stage, now: Stage) {
       if now.began_as(page) and was.is_doing(job, page) { now.is_doing(job, page) }
     }
   } by {
-    prove now.area.is_in_step(job.before, now.canvas, page)
     skips(job, now.area.reached, crossing, was.work.pending(), now.work.pending())
   }
 }
@@ -170,7 +168,6 @@ proof fn has_crossed(
     before: Picture = popped.area.reached
     after: Picture = now.area.reached
     has_a_seed(job, visit, before, crossing, was.work.pending())
-    prove popped.area.is_in_step(job.before, popped.canvas, page)
     prove visit.is_due(job, page, popped.canvas, popped.area)
     if not visit.is_made(popped.canvas, popped.area, now.canvas, now.area) {
       floods_a_plain_tile(job, visit, before, after)
@@ -200,7 +197,6 @@ proof fn has_ended(first: Stage, start: Point, now: Stage) {
     }
   } by {
     job = job_for(first.canvas.layout, first.canvas.picture(page), first.area.bucket, start)
-    prove now.is_doing(job, page)
     ends(job, now.area.reached, now.work.pending())
   }
 }
