@@ -28,7 +28,7 @@ None.
 - Every step is kept until it's undone, and there is no redo.
 - Without `--lines`, a fill looks only at its own layer. If its pixel already has the color, nothing
   changes, with or without a tone.
-- An empty line in a tone is a row of no pixels, even at the end of the file, so the tone is refused.
+- An empty line in a tone, even at its end, is a row of no pixels, so the tone is refused.
 - A tone is read before the page is opened, so if both are at fault, the tone is the one reported.
 - A line has the same pixels whichever end it's drawn from. Where it passes midway between two
   pixels, it takes the one that is farther from its upper end.
