@@ -171,7 +171,7 @@ fn main() -> u8 {
         io.report(refused, "canvas: line {bad.line_number} of the grid isn't all # and .")
       BadTone(_) => io.report(
         refused,
-        "canvas: a tone needs 1 to {tone.max_side} rows, all of one length from 1 to {tone.max_side}",
+        "canvas: a tone needs 1 to {tone.max_side} rows, of one length from 1 to {tone.max_side}",
       )
       NothingToUndo(_) => io.report(refused, "canvas: there is nothing to undo")
       Damaged(damage) => io.report(file_trouble, "canvas: {damage}")

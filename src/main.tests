@@ -138,7 +138,7 @@ test "a fill stays inside lines on other layers, whatever its own layer holds" w
   })
 }
 
-const bad_tone = "a tone needs 1 to 1024 rows, all of one length from 1 to 1024"
+const bad_tone = "a tone needs 1 to 1024 rows, of one length from 1 to 1024"
 
 test "a panel with a gap that is closed on a spare layer is toned, filled and scraped"
     with scenarios {
