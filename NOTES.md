@@ -7,7 +7,9 @@ None.
 1. A fill's area is exactly the pixels that are connected to the one I picked. It paints those that
    its tone marks, or all of them if it has no tone, wherever the tile borders lie and whatever the
    painted layer held. No other pixel of any layer changes.
-2. Undo gives me back every pixel as it was before the step.
+2. Undo gives me back every pixel of every layer, and all that `info` prints, as it was before the
+   oldest of the steps that it takes back. The steps that are left can still be undone, one at a
+   time or several together.
 3. A command happens completely or not at all. If it is killed, or the power or the disk fails, the
    next command finds the page whole, and a command that reported success is never lost.
 4. Nothing is overwritten until the difference that reverses it is safely on disk.
@@ -26,6 +28,8 @@ None.
 - Pixels that touch only at a corner aren't connected.
 - A command that changes no pixel is no step.
 - Every step is kept until it's undone, and there is no redo.
+- `undo --steps N` is one command, so it takes back all N steps or none. If the page has fewer, it's
+  refused, and says how many there are.
 - Without `--lines`, a fill looks only at its own layer. If its pixel already has the color, nothing
   changes, with or without a tone.
 - An empty line in a tone, even at its end, is a row of no pixels, so the tone is refused.
@@ -48,8 +52,9 @@ None.
 - A step that keeps coming back to more tiles than `--memory` holds may be slow, and take much disk
   space.
 - Undo and recovery need no free space, unless the file system itself copies on write.
-- History that is damaged or cut short stops an undo before it changes anything. The drawing can
-  still be used, and new steps undone, unless the damage is in a step that has to be reversed.
+- History that is damaged or cut short, in any of an undo's steps, stops it before it changes
+  anything. The drawing can still be used, and newer steps undone, unless the damage is in a step
+  that has to be reversed.
 - A step that is undone and then made again is another moment, even with the same pixels, and two
   blank pages are different pages. A copy from before a step fits again once that step is undone.
 - If canvas.tiles has no label where the head expects one, as when it's empty, the refusal says that
