@@ -172,7 +172,7 @@ fn paint_both(edit grid: Grid, edit rng: random.Rng, paint: Paint, pen: Pen, mem
 
 fn undo() -> Bool {
   var opened = Store.open_to_edit("page")
-  opened.undo()
+  opened.undo(1)
 }
 
 // Takes random steps on any layer, and then undoes them all. It compares every layer after each.

@@ -88,6 +88,19 @@ pub fn History.step_start(self, step_end: Size, stamp: Stamp) -> Mark {
   }
 }
 
+// Follows the steps back from `later`, and returns the mark at which the page had this many. It
+// reads all their records, and fails unless each step is the one that the mark after it names.
+pub fn History.earlier_mark(self, later: Mark, steps: Size) -> Mark {
+  var mark = later
+  while mark.steps > steps {
+    start = @step_start(mark.history_size, mark.stamp)
+    if start.steps != mark.steps - 1 { fail Damaged { file: @file.name } }
+    mark = start
+  }
+
+  mark
+}
+
 // Returns the record that ends at `end`, and moves `end` back to its start.
 pub fn History.read_back(self, edit end: Size) -> Record {
   (record, start) = @record_before(end) else fail Damaged { file: @file.name }

@@ -109,7 +109,7 @@ fn run(folder: Path, memory: Size, command: Command) {
     :fill(x, y, options) => print_change(fill.run(folder, memory, options.bucket(), Point { x, y }))
     :undo => {
       var opened = Store.open_to_edit(folder)
-      if not opened.undo() { fail NothingToUndo {} }
+      if not opened.undo(1) { fail NothingToUndo {} }
       Console.print("undone, {counted(opened.steps(), "step")} left")
     }
     :export(x, y, width, height, options) => {

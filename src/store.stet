@@ -2,7 +2,8 @@
 //
 // Before a block is overwritten, the difference that reverses the write is saved in the history,
 // and the head says so. A step is finished by one more write to the head. Whoever opens the store
-// and finds an unfinished step reverses it, and undo just declares the last step unfinished.
+// and finds an unfinished step reverses it, and undo just declares the last steps, however many, to
+// be one unfinished step.
 //
 // The file's label says which drawing it holds, so it's never used with the head of another.
 import io
@@ -16,6 +17,9 @@ import ./label
 pub const contents_size = block_size - checksum.size
 
 pub data Block { number: Size, contents: List<u8> } where contents.size == contents_size
+
+// How many steps one undo takes back.
+pub type StepCount = Int where 1 <= it <= 2_147_483_647
 
 pub type Store {
   head: Head,  // The store's lock is on this file.
@@ -134,8 +138,12 @@ fn Store.recover(folder: Path, take head_file: io.File) -> Store {
   store.head.confirm()
   state = store.head.state
   if state.has_unfinished_step() {
-    // A history that is damaged, or has another step here, stops this before it has begun.
-    _ = store.history.step_start(state.history_end, state.newest_stamp)
+    // A history that is damaged, or has other steps here, stops this before it has begun.
+    newest_start = store.history.step_start(state.history_end, state.newest_stamp)
+    if store.history.earlier_mark(newest_start, state.finished.steps) != state.finished {
+      fail Damaged { file: store.history.file.name }
+    }
+
     store.go_back_to(state.finished)
   }
 
@@ -380,23 +388,23 @@ pub fn Store.finish_step(edit self) {
   @head.save(State { ..state, finished })
 }
 
-// Reverses the last finished step, just as recovery would. Returns false if there is none.
-pub fn Store.undo(edit self) -> Bool {
+// Reverses the last `count` finished steps together, just as recovery would. Returns false if there
+// are fewer.
+pub fn Store.undo(edit self, count: StepCount) -> Bool {
   require not @head.state.has_unfinished_step()
-  claim if succeeds { result == (old @head.state.finished.steps > 0) }
+  claim if succeeds { result == (old @head.state.finished.steps >= count) }
   claim if succeeds { result == (Store.go_back_to returned _) }
   claim before Store.go_back_to(_, mark) {
-    last History.step_start(_, end, stamp) returned start
-      and stamp == old @head.state.finished.stamp
-      and end == old @head.state.finished.history_size
+    last History.earlier_mark(_, later, steps) returned start
+      and later == old @head.state.finished
+      and steps == later.steps - count
       and start == mark
   }
 
-  if @steps() == 0 { return false }
+  if @steps() < count { return false }
 
-  // A history that is damaged, or has another step here, stops the undo before it has begun.
-  finished = @head.state.finished
-  @go_back_to(@history.step_start(finished.history_size, finished.stamp))
+  // A history that is damaged, or has other steps here, stops the undo before it has begun.
+  @go_back_to(@history.earlier_mark(@head.state.finished, @steps() - count))
   true
 }
 
@@ -470,7 +478,7 @@ fn Store.restore_tiles(self, history_end: Size, mark: Mark) {
       or (last History.record_before returned some((_, start)) and start <= mark.history_size)
   }
 
-  // Each difference is applied to its own block, before the next is read.
+  // Each difference for a block that is kept is applied to that block, before the next is read.
   claim before Store.restore_block(_, number, changes) {
     last History.record_before returned some((:overwrote(block, saved), _))
       and block == number
@@ -479,7 +487,7 @@ fn Store.restore_tiles(self, history_end: Size, mark: Mark) {
 
   claim if succeeds {
     after History.record_before(_, _) returned some((:overwrote(number, changes), _)) {
-      Store.restore_block(_, number, changes) returned _
+      number >= mark.block_count or Store.restore_block(_, number, changes) returned _
     }
   }
 
@@ -496,7 +504,9 @@ fn Store.restore_tiles(self, history_end: Size, mark: Mark) {
   var end = history_end
   while end > mark.history_size {
     :overwrote(number, changes) = @history.read_back(edit end) else continue
-    @restore_block(number, changes)
+
+    // A block that one of these steps added is cut off, and an earlier try may have done that.
+    if number < mark.block_count { @restore_block(number, changes) }
   }
 
   @tiles.resize(mark.tiles_end())

@@ -107,9 +107,9 @@ test "a history that is cut off is reported to an undo, and to a reader that has
   if not is_finished { expect saved() fails Damaged { file: "page/canvas.history" } }
 }
 
-fn undo() -> Bool {
+fn undo(count: StepCount = 1) -> Bool {
   var store = Store.open_to_edit("page")
-  store.undo()
+  store.undo(count)
 }
 
 test "undo goes back one step at a time, down to the last byte of each file" {
@@ -167,6 +167,56 @@ test "a history that has lost its last byte leaves the drawing readable" {
   expect saved() == [1, 2, 0, 0]
 }
 
+// The third step overwrites a block that the second one added.
+fn three_steps() {
+  first_step()
+  second_step()
+  var store = Store.open_to_edit("page")
+  store.write([block_of(1, 7), block_of(2, 8), block_of(3, 9)])
+  store.finish_step()
+}
+
+test "several steps are undone together just as one at a time, also on a full disk" {
+  three_steps()
+  count = each(1..=3)
+  before = copy Fs.files
+  for _ in 0..count { expect undo() }
+  expected = replace(edit Fs.files, before)
+  Fs.free_bytes = 0
+  expect undo(count)
+  expect Fs.files == expected
+}
+
+test "an undo of more steps than there are changes nothing" {
+  three_steps()
+  before = copy Fs.files
+  expect not undo(each(4, 2_147_483_647))
+  expect Fs.files == before
+}
+
+test "a power cut during an undo of two steps leaves both undone or both whole" {
+  three_steps()
+  Disk.power_loss_after = each(0..30)
+  is_done = undo(2) catch _ { false }
+  Disk.restart(each(0..4))
+  expect saved() == [1, 2, 0, 0] or (not is_done and saved() == [5, 7, 8, 9])
+}
+
+test "damage in the older of two steps stops their undo, or its recovery, before it begins" {
+  three_steps()
+  if each(true, false) {
+    Disk.power_loss_after = 8  // This is just after the undo's first save of the head.
+    expect undo(2) fails io.Error { .. }
+    Disk.restart(0)
+    expect Head.read(io.open("page/canvas.head")).state.has_unfinished_step()
+  }
+
+  io.open_to_write("page/canvas.history").write_at(100, "?")
+  before = copy Fs.files
+  expect undo(2) fails Damaged { file: "page/canvas.history" }
+  expect Fs.files == before
+}
+
 // Each edit changes one byte and is written at once, so a step may overwrite a block many times.
 // Edits only reach one block past the end, since new blocks leave no gap.
 data Edit { block: u8, at: u16, byte: u8 }
@@ -184,7 +234,7 @@ fn edited(take blocks: List<Block>, change: Edit) -> (List<Block>, Size) {
 fn run_command(command: Command, take blocks: List<Block>, is_killed: Bool) {
   var store = Store.open_to_edit("page")
   :step(first, rest) = command else {
-    _ = store.undo()
+    _ = store.undo(1)
     return
   }
 
