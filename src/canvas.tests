@@ -170,9 +170,9 @@ fn paint_both(edit grid: Grid, edit rng: random.Rng, paint: Paint, pen: Pen, mem
   changed > 0
 }
 
-fn undo() -> Bool {
+fn undo(count: store.StepCount = 1) -> Bool {
   var opened = Store.open_to_edit("page")
-  opened.undo(1)
+  opened.undo(count)
 }
 
 // Takes random steps on any layer, and then undoes them all. It compares every layer after each.
@@ -183,8 +183,9 @@ fn compare_with_model(layout: Layout, step_count: Int, seed: u64, is_memory_shor
   var model = List.filled(layout.layers, Grid.blank(layout))
   for _ in 0..step_count {
     if rng.below(5) == 0 {
-      expect undo() == not earlier.is_empty()
-      if earlier.pop() is some(before) { model = before }
+      count = 1 + rng.below(3)
+      expect undo(count) == (count <= earlier.size)
+      if count <= earlier.size { model = copy earlier.split_off(earlier.size - count)[0] }
     } else {
       before = copy model
       pen = Pen { layer: 1 + rng.below(layout.layers), color: Color.all[rng.below(2)] }

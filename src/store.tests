@@ -220,7 +220,8 @@ test "damage in the older of two steps stops their undo, or its recovery, before
 // Each edit changes one byte and is written at once, so a step may overwrite a block many times.
 // Edits only reach one block past the end, since new blocks leave no gap.
 data Edit { block: u8, at: u16, byte: u8 }
-type Command = step(Edit, List<Edit>) | undo
+type Command = step(Edit, List<Edit>) | undo(Few)
+type Few = Int where 1 <= it <= 3
 type Ending = finishes | is_killed | loses_power(after: Operations, seed: u8)
 type Operations = Int where 0 <= it <= 46
 
@@ -233,18 +234,18 @@ fn edited(take blocks: List<Block>, change: Edit) -> (List<Block>, Size) {
 
 fn run_command(command: Command, take blocks: List<Block>, is_killed: Bool) {
   var store = Store.open_to_edit("page")
-  :step(first, rest) = command else {
-    _ = store.undo(1)
-    return
-  }
+  match command {
+    :undo(count) => _ = store.undo(count)
+    :step(first, rest) => {
+      for change in [first] + rest {
+        (next, number) = edited(blocks, change)
+        store.write([next[number]])
+        blocks = next
+      }
 
-  for change in [first] + rest {
-    (next, number) = edited(blocks, change)
-    store.write([next[number]])
-    blocks = next
+      if not is_killed { store.finish_step() }
+    }
   }
-
-  if not is_killed { store.finish_step() }
 }
 
 // Opens the page, and returns its number of steps and all its blocks.
@@ -323,8 +324,8 @@ test "steps, undos, kills and power cuts in any order leave a whole version" (
       var next = copy blocks
       for change in [first] + rest { next = edited(next, change).0 }
       if_done.push(next)
-    } else if versions.size > 1 {
-      _ = if_done.pop()
+    } else if command is :undo(count) and versions.size > count {
+      if_done.truncate(versions.size - count)
     }
 
     if ending is :is_killed and command is :step(_, _) {
@@ -378,7 +379,12 @@ fn backups_of(origin: Origin, commands: [Command]) -> List<Backup> {
   backups.push(back_up())
   for command in commands {
     (steps, blocks) = version()
-    if origin == :first_release and command == :undo and steps == backups[0].version.0 { continue }
+    if origin == :first_release
+        and command is :undo(count)
+        and steps - count < backups[0].version.0 {
+      continue
+    }
+
     run_command(command, blocks, is_killed: false)
     backups.push(back_up())
   }
@@ -431,14 +437,17 @@ test "a head or tiles from any other moment or page are refused" (
 // opens the page. `check` is given the two versions that the page may rightly have.
 fn put_back_after_crash<E>(name: Str, check: fn([(Size, List<Block>)]) fails E) {
   twice = Command.step(Edit { block: 0, at: 9, byte: 4 }, [Edit { block: 0, at: 99, byte: 5 }])
-  backups = backups_of(:new, [one_edit(1), one_edit(2), :undo, twice, one_edit(2), :undo])
+  backups = backups_of(:new, [one_edit(1), one_edit(2), :undo(1), twice, one_edit(2), :undo(1)])
   before = version()
-  is_undo = each(true, false)
   change = Edit { block: 0, at: 1000, byte: 3 }
-  after = if is_undo { backups[1].version } else { (before.0 + 1, edited(before.1, change).0) }
+  (command, after) = each(
+    (Command.step(change, []), (before.0 + 1, edited(before.1, change).0)),
+    (Command.undo(1), backups[1].version),
+    (Command.undo(2), backups[0].version),
+  )
 
   Disk.power_loss_after = each(0..26)
-  run_command(if is_undo { :undo } else { :step(change, []) }, before.1, false) catch _ {}
+  run_command(command, before.1, false) catch _ {}
   Disk.restart(each(0..4))
   crashed = copy Fs.files
   for backup in backups {
@@ -488,10 +497,10 @@ test "opening a page to edit leaves every byte as it was, whichever release wrot
   expect Fs.files == before
 }
 
-// Returns whether the step was undone. If it wasn't, no byte of any file has changed.
-fn try_to_undo() -> Bool {
+// Returns whether the steps were undone. If they weren't, no byte of any file has changed.
+fn try_to_undo(count: StepCount) -> Bool {
   before = copy Fs.files
-  is_undone = undo() catch Damaged(damage) {
+  is_undone = undo(count) catch Damaged(damage) {
     expect damage.file == "page/canvas.history"
     false
   }
@@ -509,12 +518,15 @@ test "with a history from any moment or page, each undo is exact or changes noth
   own = backups_of(origins.1, ours)
   now = back_up()
   for backup in foreign + own {
-    Fs.files = now.files
-    Fs.files["page/canvas.history"] = backup.files["page/canvas.history"]
-    expect version() == now.version
-    for steps in reverse own[0].version.0..now.version.0 {
-      if not try_to_undo() { break }
-      expect version() == own.last_where(earlier => earlier.version.0 == steps)?.version
+    for count in 1..=3 {
+      Fs.files = now.files
+      Fs.files["page/canvas.history"] = backup.files["page/canvas.history"]
+      expect version() == now.version
+      var steps: Int = now.version.0
+      while steps - count >= own[0].version.0 and try_to_undo(count) {
+        steps -= count
+        expect version() == own.last_where(earlier => earlier.version.0 == steps)?.version
+      }
     }
   }
 }
