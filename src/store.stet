@@ -121,7 +121,7 @@ fn Store.recover(folder: Path, take head_file: io.File) -> Store {
   claim if succeeds { result.is_between_steps() }
 
   // Recovery takes back just the head's unfinished step, and has no other way to change the files.
-  claim before Store.go_back_to(_, mark) {
+  claim before Store.go_back_to(_, mark, _) {
     any Head.read(_) returned found {
       mark == found.state.finished
         and any History.step_start(_, end, stamp) returned _ {
@@ -135,18 +135,24 @@ fn Store.recover(folder: Path, take head_file: io.File) -> Store {
   claim before Head.save(_, _) { Head.confirm returned _ }
 
   var store = Store.open(folder, head_file, is_read_only: false)
-  store.head.confirm()
   state = store.head.state
-  if state.has_unfinished_step() {
-    // A history that is damaged, or has other steps here, stops this before it has begun.
-    newest_start = store.history.step_start(state.history_end, state.newest_stamp)
-    if store.history.earlier_mark(newest_start, state.finished.steps) != state.finished {
-      fail Damaged { file: store.history.file.name }
-    }
-
-    store.go_back_to(state.finished)
+  if not state.has_unfinished_step() {
+    store.head.confirm()
+    return store
   }
 
+  // A history that is damaged, or has other steps here, stops this before it has begun.
+  newest_start = store.history.step_start(state.history_end, state.newest_stamp)
+  if store.history.earlier_mark(newest_start, state.finished.steps) != state.finished {
+    fail Damaged { file: store.history.file.name }
+  }
+
+  // If an undo is going back to a mark of the first release, only the history knows where the label
+  // is.
+  label_start = newest_start.label_start()
+  _ = check_label(store.head, store.tiles, label_start)
+  store.head.confirm()
+  store.go_back_to(state.finished, label_start)
   store
 }
 
@@ -182,20 +188,28 @@ fn Store.open(folder: Path, take head_file: io.File, is_read_only: Bool) -> Stor
 // Fails unless these are the tiles that the head describes.
 fn check_together(head: Head, tiles: io.File) {
   state = head.state
-  found = label.read(tiles, state.finished.label_start())
-  mismatch = Mismatch { head: head.name(), tiles: tiles.name, has_label: found != label.missing }
-  if not found.suits(state) { fail mismatch }
-
+  found = check_label(head, tiles, state.finished.label_start())
   size = tiles.size()
   if size < state.finished.tiles_end() { fail Damaged { file: tiles.name } }
   if state.has_unfinished_step() { return }
 
   if state.finished.stamp == unstamped {
     // With no stamp to go by, only blocks that the head doesn't know of show a later step.
-    if size > state.finished.tiles_end() { fail mismatch }
+    if size > state.finished.tiles_end() { fail mismatch(head, tiles, found) }
   } else if not found.is_whole() {
     fail Damaged { file: tiles.name }
   }
+}
+
+// Returns the label that is here, and fails unless it suits the head.
+fn check_label(head: Head, tiles: io.File, label_start: Int) -> label.Label {
+  found = label.read(tiles, label_start)
+  if not found.suits(head.state) { fail mismatch(head, tiles, found) }
+  found
+}
+
+fn mismatch(head: Head, tiles: io.File, found: label.Label) -> Mismatch {
+  Mismatch { head: head.name(), tiles: tiles.name, has_label: found != label.missing }
 }
 
 fn open_file(path: Path, is_read_only: Bool) -> io.File {
@@ -255,8 +269,9 @@ pub fn Store.write(edit self, blocks: [Block]) {
   claim before Store.read_sealed(_, _) { Store.overwrite never called }
 
   // A step's new stamp goes in the head and then in the label, before any block changes.
-  claim before Store.relabel(_, newer, older) {
+  claim before Store.relabel(_, at, newer, older) {
     last Head.save(_, saved) returned _
+      and at == saved.finished.label_start()
       and newer == saved.newest_stamp
       and older == saved.finished.stamp
       and head.new_stamp returned newer
@@ -305,7 +320,10 @@ pub fn Store.write(edit self, blocks: [Block]) {
 
   history_end = @history.save(state.history_end, records)
   @head.save(State { ..state, history_end, newest_stamp: stamp })
-  if not state.has_unfinished_step() { @relabel(stamp, state.finished.stamp) }
+  if not state.has_unfinished_step() {
+    @relabel(state.finished.label_start(), stamp, state.finished.stamp)
+  }
+
   for block in blocks { @overwrite(block) }
 }
 
@@ -338,18 +356,16 @@ fn Store.overwrite(edit self, block: Block) {
 fn Block.sealed(self) -> List<u8> { checksum.seal(@contents, @number) }
 
 // Writes the label, and makes the whole of the tiles file durable.
-fn Store.relabel(self, newer: Stamp, older: Stamp) {
+fn Store.relabel(self, label_start: Int, newer: Stamp, older: Stamp) {
   claim before io.File.write_at(file, at, written) {
-    file.name == @tiles.name
-      and at == @head.state.finished.label_start()
-      and written.size == block_size
+    file.name == @tiles.name and at == label_start and written.size == block_size
   }
 
   claim if succeeds {
     after io.File.write_at(_, _, _) returned _ { io.File.sync returned _ }
   }
 
-  @tiles.write_at(@head.state.finished.label_start(), label.encode(newer, older))
+  @tiles.write_at(label_start, label.encode(newer, older))
   @tiles.sync()
 }
 
@@ -360,7 +376,8 @@ pub fn Store.finish_step(edit self) {
   }
 
   claim before Head.save(_, saved) {
-    last Store.relabel(_, newer, older) returned _
+    last Store.relabel(_, at, newer, older) returned _
+      and at == saved.finished.label_start()
       and newer == saved.finished.stamp
       and older == newer
   }
@@ -376,7 +393,7 @@ pub fn Store.finish_step(edit self) {
   state = @head.state
   if not state.has_unfinished_step() { return }
 
-  @relabel(state.newest_stamp, state.newest_stamp)
+  @relabel(state.finished.label_start(), state.newest_stamp, state.newest_stamp)
   finished = Mark {
     steps: state.finished.steps + 1,
     history_size: state.history_end,
@@ -394,7 +411,8 @@ pub fn Store.undo(edit self, count: StepCount) -> Bool {
   require not @head.state.has_unfinished_step()
   claim if succeeds { result == (old @head.state.finished.steps >= count) }
   claim if succeeds { result == (Store.go_back_to returned _) }
-  claim before Store.go_back_to(_, mark) {
+  claim before Store.go_back_to(_, _, at) { at == (old @head.state.finished).label_start() }
+  claim before Store.go_back_to(_, mark, _) {
     last History.earlier_mark(_, later, steps) returned start
       and later == old @head.state.finished
       and steps == later.steps - count
@@ -404,13 +422,16 @@ pub fn Store.undo(edit self, count: StepCount) -> Bool {
   if @steps() < count { return false }
 
   // A history that is damaged, or has other steps here, stops the undo before it has begun.
-  @go_back_to(@history.earlier_mark(@head.state.finished, @steps() - count))
+  finished = @head.state.finished
+  @go_back_to(@history.earlier_mark(finished, finished.steps - count), finished.label_start())
   true
 }
 
 // Reverses everything after the mark. From the first write on, the head calls all of that an
 // unfinished step, so if this is cut short, the next run starts it again.
-fn Store.go_back_to(edit self, mark: Mark) {
+//
+// `label_start` is where the label is now, which a mark from before the page had one doesn't say.
+fn Store.go_back_to(edit self, mark: Mark, label_start: Int) {
   spec end = old @head.state.history_end
 
   // The tiles aren't touched until the head calls the step unfinished.
@@ -425,8 +446,11 @@ fn Store.go_back_to(edit self, mark: Mark) {
 
   // While the tiles are partly restored, their label names both drawings, and so suits no backup.
   claim before Store.restore_tiles(_, _, _) {
-    (last label.read returned found and found == label.missing)
-      or (last Store.relabel(_, newer, older) returned _
+    (last label.read(_, read_at) returned found
+        and read_at == label_start
+        and found == label.missing)
+      or (last Store.relabel(_, at, newer, older) returned _
+        and at == label_start
         and newer == old @head.state.newest_stamp
         and older == mark.stamp)
   }
@@ -434,7 +458,10 @@ fn Store.go_back_to(edit self, mark: Mark) {
   claim before Head.save(_, saved) {
     (saved.history_end == end and saved.newest_stamp == old @head.state.newest_stamp)
       or mark.stamp == unstamped
-      or (last Store.relabel(_, newer, older) returned _ and newer == mark.stamp and older == newer)
+      or (last Store.relabel(_, at, newer, older) returned _
+        and at == mark.label_start()
+        and newer == mark.stamp
+        and older == newer)
   }
 
   // The differences aren't cut off until the head has let go of them.
@@ -455,12 +482,12 @@ fn Store.go_back_to(edit self, mark: Mark) {
   @head.save(State { ..@head.state, finished: mark })
 
   // If a page of the first release has no label yet, adding one could need free space.
-  if label.read(@tiles, mark.label_start()) != label.missing {
-    @relabel(@head.state.newest_stamp, mark.stamp)
+  if label.read(@tiles, label_start) != label.missing {
+    @relabel(label_start, @head.state.newest_stamp, mark.stamp)
   }
 
   @restore_tiles(@head.state.history_end, mark)
-  if mark.stamp != unstamped { @relabel(mark.stamp, mark.stamp) }
+  if mark.stamp != unstamped { @relabel(mark.label_start(), mark.stamp, mark.stamp) }
   @block_count = mark.block_count
   @head.save(State { ..@head.state, history_end: mark.history_size, newest_stamp: mark.stamp })
   @history.cut(mark.history_size)
