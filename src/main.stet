@@ -13,7 +13,7 @@ import ./geometry { Coordinate, Layer, Layout, Length, Outside, Point, Rectangle
 import ./grid_file { BadGrid }
 import ./layer_list { LayerList }
 import ./scratch { Scratch }
-import ./store { FolderProblem, Mismatch, Store }
+import ./store { FolderProblem, Mismatch, StepCount, Store }
 import ./tone { BadTone, Tone }
 import ./work_list { WorkList }
 
@@ -25,10 +25,10 @@ data Options {
 }
 
 type Command =
-  | new(width: Length, height: Length, NewOptions)   // make a blank page
-  | draw(Shape)                                      // paint a shape
+  | new(width: Length, height: Length, NewOptions)  // make a blank page
+  | draw(Shape)  // paint a shape
   | fill(x: Coordinate, y: Coordinate, FillOptions)  // paint the area around a pixel
-  | undo                                             // take back the last change
+  | undo(UndoOptions)  // take back the last change, or several with --steps N
   // print a region
   | export(x: Coordinate, y: Coordinate, width: Length, height: Length, ExportOptions)
   | info  // print the page's size and its tiles' forms
@@ -57,6 +57,10 @@ data FillOptions {
   tone: cli.File?,    // paint only the # of this grid, repeated over the page
 }
 
+data UndoOptions {
+  steps: StepCount = 1,  // how many steps to take back
+}
+
 data ExportOptions {
   layer: LayerList = LayerList { layers: [1] },  // the layers to print together, such as 1,3
   format: export.Format = :text,                 // lines of # and ., or a binary PBM picture
@@ -71,7 +75,7 @@ Options is cli.Cli {
 FillOptions is cli.Cli { lines as "--lines LIST", tone as "--tone FILE" }
 ExportOptions is cli.Cli { layer as "--layer LIST", format as "--format" }
 
-type NothingToUndo {}
+type TooFewSteps { steps: Size }
 
 // No command has a way to change a page's files that goes around the store's claims.
 claim never uses files except [
@@ -107,9 +111,9 @@ fn run(folder: Path, memory: Size, command: Command) {
     :draw(shape) =>
       print_change(canvas.change(folder, memory, (edit page) => draw_shape(edit page, shape)))
     :fill(x, y, options) => print_change(fill.run(folder, memory, options.bucket(), Point { x, y }))
-    :undo => {
+    :undo(options) => {
       var opened = Store.open_to_edit(folder)
-      if not opened.undo(1) { fail NothingToUndo {} }
+      if not opened.undo(options.steps) { fail TooFewSteps { steps: opened.steps() } }
       Console.print("undone, {counted(opened.steps(), "step")} left")
     }
     :export(x, y, width, height, options) => {
@@ -173,7 +177,9 @@ fn main() -> u8 {
         refused,
         "canvas: a tone needs 1 to {tone.max_side} rows, of one length from 1 to {tone.max_side}",
       )
-      NothingToUndo(_) => io.report(refused, "canvas: there is nothing to undo")
+      TooFewSteps { steps: 0 } => io.report(refused, "canvas: there is nothing to undo")
+      TooFewSteps { steps: 1 } => io.report(refused, "canvas: there is only 1 step to undo")
+      TooFewSteps { steps } => io.report(refused, "canvas: there are only {steps} steps to undo")
       Damaged(damage) => io.report(file_trouble, "canvas: {damage}")
       Mismatch(mismatch) => io.report(file_trouble, "canvas: {mismatch}")
       io.Error(error) => io.report(file_trouble, "canvas: {error}")

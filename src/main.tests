@@ -36,6 +36,46 @@ test "drawing, erasing and undoing across a corner of four tiles" with scenarios
   })
 }
 
+test "steps of different kinds and layers are taken back at once" with scenarios {
+  scenarios.run(main, autostart: false, () => {
+    expect output_of("new 300 300 --layers 2") == ""
+    expect output_of("draw rect 254 254 4 3") == "12 pixels changed\n"
+    before = page_files()
+    expect output_of("draw line 254 254 257 257 --erase") == "3 pixels changed\n"
+    expect output_of("draw rect 0 0 1 1 --erase") == "0 pixels changed\n"
+    expect output_of("fill 0 0 --layer 2 --lines 1") == "89990 pixels changed\n"
+    expect output_of("undo --steps 2") == "undone, 1 step left\n"
+    expect run_command("page undo --steps 2") == refusal("there is only 1 step to undo")
+    expect output_of("export 253 253 6 5 --layer 1,2") == "......\n.####.\n.####.\n.####.\n......\n"
+    expect page_files() == before
+  })
+}
+
+test "an undo may take back all the steps, but no more" with scenarios {
+  with_drawing(() => {
+    before = page_files()
+    for count in ["4", "2147483647"] {
+      expect run_command("page undo --steps {count}") == refusal("there are only 3 steps to undo")
+    }
+
+    for count in ["0", "-1", "2147483648", "1.5", "1,2", "x", ""] {
+      result = run_command("page undo --steps={count}")
+      expect result.exit_code == 2 and result.stdout == ""
+    }
+
+    expect page_files() == before
+    expect output_of("undo --steps 3") == "undone, 0 steps left\n"
+    expect output_of("info").contains("steps: 0\ntiles: 12 blank")
+    expect run_command("page undo --steps 3") == refusal("there is nothing to undo")
+  })
+}
+
+test "the help has undo's option" with scenarios {
+  with_page(() => {
+    expect output_of(each("--help", "undo --help")).contains("--steps N")
+  })
+}
+
 test "a line is the same from either end" with scenarios {
   with_page(() => {
     expect output_of("draw line 253 254 259 257") == "7 pixels changed\n"
@@ -313,6 +353,15 @@ test "whatever fails, an undo is made completely or not at all" with scenarios {
   })
 }
 
+test "whatever fails, several steps are all undone or none is" with scenarios {
+  set_time_limit(120s)
+  with_drawing(() => {
+    _ = output_of("draw rect 0 0 9 9 --layer 2 --erase")
+    _ = output_of("--memory 0 fill 0 0")
+    check_all_or_nothing("page undo --steps 2", reads: reads)
+  })
+}
+
 test "whatever fails, a page is made completely or not at all" with scenarios {
   scenarios.run(main, autostart: false, () => {
     check_all_or_nothing("page new 600 300", reads: ["page info"])
@@ -323,6 +372,7 @@ table Concurrent | arguments: Str {
   fill           | "page fill 0 0"
   draw           | "page draw rect 300 0 1 300"
   undo           | "page undo"
+  undo_two       | "page undo --steps 2"
   export         | "page export 290 250 20 20"
 }
 
@@ -391,8 +441,9 @@ test "whichever file is lost, every command names it and changes nothing" with s
   })
 }
 
-// The first release wrote these pages of 600 by 600. Apart from the blank one, each has the steps
-// `draw rect 1 0 3 1` and `draw rect 6 0 4 1`. In one, `fill 0 0` was then killed.
+// The first release wrote these pages of 600 by 600. The drawn one has the steps
+// `draw rect 1 0 3 1` and `draw rect 6 0 4 1`. So has the killed one, in which `fill 0 0` was then
+// killed.
 const old_pages = embed "old_pages/"
 
 type OldPage = blank | drawn | killed
@@ -426,6 +477,24 @@ test "a page of the first release opens, recovers, changes and undoes" with scen
       expect output_of("undo") == "undone, 0 steps left\n"
     }
 
+    expect top_row() == "............\n"
+  })
+}
+
+test "one undo takes back steps of both this release and the first" with scenarios {
+  with_old_page(each(OldPage.drawn, OldPage.killed), () => {
+    _ = output_of("--memory 0 fill 0 0")
+    _ = output_of("draw line 0 0 599 599 --erase")
+    (count, left, row) = each(
+      (2, "2 steps", ".###..####.."),
+      (3, "1 step", ".###........"),
+      (4, "0 steps", "............"),
+    )
+
+    expect output_of("undo --steps {count}") == "undone, {left} left\n"
+    expect top_row() == "{row}\n"
+    _ = output_of("draw rect 0 0 12 1")
+    expect output_of("undo --steps {5 - count}") == "undone, 0 steps left\n"
     expect top_row() == "............\n"
   })
 }
@@ -566,6 +635,7 @@ test "with an empty history, new steps can still be made and undone" with scenar
     PageFile.history.put_back([])
     expect run_command("page undo") == damaged_history
     expect output_of("draw rect 6 0 4 1") == "4 pixels changed\n"
+    expect run_command("page undo --steps 2") == damaged_history
     expect output_of("undo") == "undone, 1 step left\n"
     expect top_row() == ".###........\n"
   })
