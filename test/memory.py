@@ -35,6 +35,8 @@ assert all_raw in run("tall", "info")
 assert run("tall", "export", 0, height - 1, 2, 1) == "##\n"
 run("tall", "undo")
 assert run("tall", "export", 0, height - 1, 2, 1) == "..\n"
+assert run("tall", "undo", "--steps", TILES // TILES_PER_GRID) == "undone, 0 steps left\n"
+assert f"{TILES} blank" in run("tall", "info")
 
 # The fill removes its work file's name at once, so a second name is how we see what it wrote.
 SIDE = 400_000
