@@ -88,9 +88,26 @@ pub fn History.step_start(self, step_end: Size, stamp: Stamp) -> Mark {
   }
 }
 
+// Whether the step that was last read began at `mark`, or that is `first` if none has been read.
+spec fn is_reached(mark: Mark, first: Mark) -> Bool {
+  (not History.step_start called and mark == first) or last History.step_start returned mark
+}
+
 // Follows the steps back from `later`, and returns the mark at which the page had this many. It
 // reads all their records, and fails unless each step is the one that the mark after it names.
 pub fn History.earlier_mark(self, later: Mark, steps: Size) -> Mark {
+  claim if succeeds {
+    result.steps == min(steps, later.steps) and is_reached(result, later)
+  }
+
+  claim if succeeds { History.step_start.calls.size == later.steps - result.steps }
+  claim before History.step_start(_, end, stamp) {
+    (not History.step_start called and end == later.history_size and stamp == later.stamp)
+      or (last History.step_start returned mark
+        and end == mark.history_size
+        and stamp == mark.stamp)
+  }
+
   var mark = later
   while mark.steps > steps {
     start = @step_start(mark.history_size, mark.stamp)

@@ -130,6 +130,20 @@ fn Store.recover(folder: Path, take head_file: io.File) -> Store {
     }
   }
 
+  // First it follows the history all the way back there, and finds that the label suits the head.
+  claim before Store.go_back_to(_, mark, label_start) {
+    last History.earlier_mark(_, newest_start, _) returned reached
+      and reached == mark
+      and any Head.read(_) returned found {
+        any History.step_start(_, end, _) returned start {
+          end == found.state.history_end and start == newest_start
+        }
+          and any label.read(_, at) returned held {
+            at == label_start and at == newest_start.label_start() and held.suits(found.state)
+          }
+      }
+  }
+
   claim never uses files except [files.read, Store.open, Head.confirm, Store.go_back_to]
   claim before Head.confirm(_) { Store.open returned _ }
   claim before Head.save(_, _) { Head.confirm returned _ }
@@ -411,6 +425,14 @@ pub fn Store.undo(edit self, count: StepCount) -> Bool {
   require not @head.state.has_unfinished_step()
   claim if succeeds { result == (old @head.state.finished.steps >= count) }
   claim if succeeds { result == (Store.go_back_to returned _) }
+
+  // It takes back all of them in one go, or writes nothing, and no older step is lost.
+  claim Store.go_back_to.calls.size <= 1
+  claim never uses files except [files.read, Store.go_back_to]
+  claim if succeeds {
+    @steps() == old @steps() - if result { count } else { 0 }
+  }
+
   claim before Store.go_back_to(_, _, at) { at == (old @head.state.finished).label_start() }
   claim before Store.go_back_to(_, mark, _) {
     last History.earlier_mark(_, later, steps) returned start
