@@ -73,3 +73,82 @@ Each was seen. All but the first follow from what README.md or NOTES.md says.
   export just wider than the cache took 5.5 seconds against 0.3, as README.md warns.
 
 Real power cuts, and a user who may not write to the page, weren't tried.
+
+## 2027-01-08, a second review, of 1597314
+
+This one looked where the first didn't. It found two lesser bugs, and neither loses data. The code
+hasn't changed since the first review, so its bugs and gaps are still open.
+
+### Bug 3: exports that keep overlapping hold off a change for as long as they go on
+
+    canvas page new 12142 17197
+    for viewer in 1 2 3; do
+      sleep 0.05
+      timeout 120 sh -c 'while :; do
+        canvas page export 0 0 12142 17197 --format pbm | gzip > /dev/null; done' &
+    done
+    sleep 1; time canvas page draw rect 0 0 2 1
+
+**The right answer:** the draw takes under a second. It should wait for the exports that are
+running, and later ones should wait for it. NOTES.md says "A change waits for all other commands on
+the page, and they wait for it". Alone, one export takes 0.15 seconds, and the draw 0.002.
+
+**What it did:** the draw took 119 seconds, and was only made when the loops ended. Exports that
+began after it kept going first. With three loops, that happened in 3 runs out of 3 (the other two
+were 40 seconds long). With two loops of 20 seconds, it took 19, 1.8 and 1.3 seconds. After a while
+it prints a message that says to end the run that has the lock, and speaks of WASI.
+
+### Bug 4: a tone or a grid is refused if it's reached through a link in the page's folder
+
+    canvas page new 10 2
+    mkdir tones; printf '#.\n.#\n' > tones/dots.txt
+    ln -s ../tones page/tones
+    canvas page fill 0 0 --tone page/tones/dots.txt
+
+**The right answer:** `10 pixels changed`, as it prints when the link is outside the page's folder.
+The tone is an ordinary file that the user named and may read, and no rule forbids the link.
+
+**What it did:** it exited with 3, saying `access is denied`, and told the user to edit
+package.stet. So did `draw grid`, and `canvas . fill 0 0 --tone tones/dots.txt` from inside the
+page. A link to the file itself is refused too. Naming the file by its real path works.
+
+### More gaps for the owner to decide
+
+Each was seen. Bad sectors were imitated by making every read of one block fail.
+
+- **An undo that meets a bad sector in canvas.tiles locks the whole drawing away.** Before it,
+  `info` worked, as did exports of other tiles and layers. The undo exited with 3, and then so did
+  `info` and those exports, for as long as the block couldn't be read. Writing zeros over the block
+  brought the rest back, but nothing tells a user that.
+- **A bad sector under the head's first copy does too,** though the second is whole. A bad sector
+  under the second copy does no harm, and nor do zeros in the first.
+- **A repeated option silently drops the earlier one.** `fill --lines 1 --lines 3` ran through layer
+  1's line art, and painted 10 pixels where `--lines 1,3` paints 4. `export --layer 1 --layer 2`
+  leaves out layer 1. Both exit with 0.
+- **A fill deletes any file named canvas.work in the page's folder,** even if it changes no pixel.
+  Where that was a hard link, the other file was written over. README.md doesn't reserve the name.
+- **One step made with the wrong history costs the undo of older steps.** A page of 3 steps was
+  given its history from step 1, and a draw succeeded with no warning. With the right history back,
+  `undo` reports damage, so it can reach none of the 4 steps.
+- **The release before this one can call a sound page damaged.** After `undo --steps 3` was killed
+  near its end, its `info` said that canvas.tiles is damaged, at 3 of the 9 syncs tried. This
+  release then recovered the page exactly, so it only matters where both are in use.
+- **A page can't be opened if canvas.tiles is a link out of its folder,** as to a larger disk. The
+  message is that of bug 4. A link to the whole folder works.
+
+### What else was tried, and was right
+
+- 31,800 random commands on 1,800 pages, each page shared between this release and up to four
+  earlier ones, built from the history. Their writes were recorded, and replayed up to a kill (6,300
+  times) or a power cut that kept random unsynced sectors (9,500). Recoveries were stopped the same
+  way (15,700). This release always found the drawing from just before or after the command, and
+  every undo gave the export and `info` that had been seen at that step.
+- Toned fills inside 2, 8 and 20 layers of lines on 12,142 by 17,197, through a maze, a spiral and
+  noise that is only just connected. The counts matched a separate flood fill, in at most 8 seconds
+  and 44 MB.
+- Drawing, filling, exporting and undoing in the last corner of the last layer of the largest page.
+- Closed standard streams, an output that doesn't block, a limit on file size, four signals during a
+  fill, 64 exports at once after a kill, named pipes as grids, and names that aren't UTF-8.
+
+Real power cuts, and a user who may not write to the page, still weren't tried. A trace shows that
+`export` opens nothing for writing.
