@@ -277,6 +277,43 @@ test "a wrong list of layers is a wrong command line, and a missing layer is ref
   })
 }
 
+test "an option that is given twice is a wrong command line" with scenarios {
+  with_drawing(() => {
+    before = page_files()
+    for (arguments, option) in [
+      ("page fill 0 0 --layer 2 --lines 1 --lines 2", "--lines"),
+      ("page fill --layer=2 0 0 --layer 2", "--layer"),
+      ("page fill 0 0 --tone tone --tone missing", "--tone"),
+      ("page fill 0 0 --erase --layer 2 --erase", "--erase"),
+      ("page draw rect 0 0 1 1 --layer 2 --layer 1", "--layer"),
+      ("page draw line 0 0 1 1 --erase --erase", "--erase"),
+      ("page draw grid 0 0 tone --layer 1 --layer 1", "--layer"),
+      ("page undo --steps 1 --steps 1", "--steps"),
+      ("page export 0 0 12 1 --layer 1 --layer 2", "--layer"),
+      ("page export 0 0 12 1 --format pbm --format text", "--format"),
+      ("page --memory 0 --memory 0 info", "--memory"),
+      ("--memory 0 page info --memory 9", "--memory"),
+      ("page draw --memory 0 rect 0 0 1 1 --memory 0", "--memory"),
+      ("other new 5 5 --layers 2 --layers 3", "--layers"),
+    ] {
+      result = run_command(arguments)
+      expect result.exit_code == 2 and result.stdout == ""
+      expect result.stderr.contains("{option} was given twice")
+    }
+
+    expect page_files() == before and read_file_bytes("other/canvas.head") is none
+  })
+}
+
+test "a layer may be repeated inside one list" with scenarios {
+  scenarios.run(main, autostart: false, () => {
+    expect output_of("new 12 1 --layers 3") == ""
+    expect output_of("draw rect 4 0 1 1") == "1 pixel changed\n"
+    expect output_of("fill 0 0 --layer 2 --lines 1,3,1") == "4 pixels changed\n"
+    expect output_of("export 0 0 12 1 --layer 2,1,2") == "#####.......\n"
+  })
+}
+
 test "a command that doesn't suit the page is refused" with scenarios {
   with_page(() => {
     outside = refusal("that goes outside the page, which is 600 x 300")
