@@ -3,6 +3,7 @@
 // Reads the command line, runs one command on the page in the folder PAGE, and reports how it went.
 import cli
 import io
+import system
 import ./bucket { Bucket }
 import ./canvas { Canvas }
 import ./checksum { Damaged }
@@ -92,6 +93,21 @@ claim never uses files except [
   WorkList.push,
 ]
 
+fn read_options() -> Options {
+  options = cli.read<Options>("canvas", reject_repeats: true)
+
+  // That lets a flag be repeated. Before a lone --, only an option can begin with two dashes.
+  var seen = Set<Text>()
+  for argument in Env.args() {
+    if argument == "--" { break }
+    if argument.starts_with("--") and not seen.add(argument) {
+      fail cli.invalid("canvas", "{system.unquoted_line(argument)} was given twice")
+    }
+  }
+
+  options
+}
+
 fn PenOptions.pen(self) -> Pen {
   Pen { layer: @layer, color: if @erase { :paper } else { :ink } }
 }
@@ -161,7 +177,7 @@ const refused: u8 = 1
 const file_trouble: u8 = 3
 
 fn main() -> u8 {
-  options = cli.read<Options>("canvas") catch e { return cli.report(e) }
+  options = read_options() catch e { return cli.report(e) }
   folder = options.page.path()
   run(folder, options.memory * 1024, options.command) catch e {
     return match e {

@@ -305,6 +305,14 @@ test "an option that is given twice is a wrong command line" with scenarios {
   })
 }
 
+test "a file that is named like an option doesn't repeat it" with scenarios {
+  with_page(() => {
+    write_file("--erase", "#")
+    expect output_of("draw grid 0 0 -- --erase") == "1 pixel changed\n"
+    expect output_of("draw grid 0 0 --erase -- --erase") == "1 pixel changed\n"
+  })
+}
+
 test "a layer may be repeated inside one list" with scenarios {
   scenarios.run(main, autostart: false, () => {
     expect output_of("new 12 1 --layers 3") == ""
