@@ -38,3 +38,10 @@ code=0
 echo '#' | "$PROGRAM" page fill $last $last --erase --tone /dev/stdin 2> err || code=$?
 [ "$code" = 3 ] || { echo "a tone from a pipe gave exit code $code, and not 3"; exit 1; }
 expect '.' export 0 0 1 1
+
+# The export has the page's lock once it has printed, and keeps it, since the rest doesn't fit in a
+# pipe.
+code=0
+"$PROGRAM" page export 0 0 2000 2000 |
+  { head -c 1 > /dev/null; timeout 60 "$PROGRAM" page draw grid 0 0 /dev/stdin 2> err; } || code=$?
+[ "$code" = 3 ] || { echo "a grid from an export gave exit code $code, and not 3"; exit 1; }
