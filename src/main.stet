@@ -121,6 +121,9 @@ fn FillOptions.bucket(self) -> Bucket {
 }
 
 fn run(folder: Path, memory: Size, command: Command) {
+  // A grid or a tone is never looked at only after a wait for the page.
+  claim before grid_file.check_kind(_) { Store.open_to_edit never called }
+
   match command {
     :new(width, height, options) =>
       store.create(folder, Layout { width, height, layers: options.layers })

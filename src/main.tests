@@ -1,7 +1,8 @@
 // These tests run the real main on a simulated machine.
+import file_details
 import server/scenarios {
-  CommandResult, check_all_or_nothing, check_concurrent, read_file_bytes, remove_file, run_command,
-  set_disk_fault, start_command, write_file,
+  CommandResult, check_all_or_nothing, check_concurrent, main_host, read_file_bytes, remove_file,
+  run_command, set_disk_fault, start_command, write_file,
 }
 
 // Runs a test's commands on a machine that has a blank page of two layers, with 3 by 2 tiles each.
@@ -219,6 +220,41 @@ test "a tone that can't be read fails just as a grid does" with scenarios {
     expect result == run_command("page draw grid 0 0 {file}")
     expect result.exit_code == exit_code and result.stdout == "" and page_files() == before
   })
+}
+
+// Keeps the page open meanwhile, as an export does whose output nobody reads.
+fn during_export<T>(scene: fn() -> T) -> T {
+  main_host().run_function(() => {
+    _reader = Store.open_to_read("page") catch _ { panic("the page opens") }
+    scene()
+  })
+}
+
+type PageState = free | busy | damaged | absent
+
+test "a grid or a tone that is no ordinary file is refused at once, whatever the page's state"
+    with scenarios {
+  with_page(() => {
+    write_file("art/dots.txt", "#.\n")
+    main_host().run_function(() => { expect file_details.make_pipe("pipe", 0o600) succeeds })
+    state = each(PageState.all)
+    if state == :damaged { write_file("page/canvas.head", "") }
+    page = if state == :absent { "nowhere" } else { "page" }
+    (file, reason) = each(("art", "a folder"), ("missing", "no such file"), ("pipe", "a pipe"))
+    arguments = "{page} {each("draw grid 0 0", "fill 0 0 --tone")} {file}"
+
+    if state == :busy {
+      during_export(() => expect_refused_at_once(arguments, file, reason))
+    } else {
+      expect_refused_at_once(arguments, file, reason)
+    }
+  })
+}
+
+fn expect_refused_at_once(arguments: Str, file: Str, reason: Str) {
+  process = start_command(arguments)
+  expect process.wait_for_exit(100ms) == 3 and process.stdout() == ""
+  expect process.stderr().starts_with("canvas: \"{file}\": ") and process.stderr().contains(reason)
 }
 
 test "a tone that changes nothing is no step" with scenarios {
