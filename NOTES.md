@@ -37,7 +37,8 @@ None.
 - A line has the same pixels whichever end it's drawn from. Where it passes midway between two
   pixels, it takes the one that is farther from its upper end.
 - A grid or a tone has to be an ordinary file, since a pipe from an export of the same page could
-  hang.
+  hang. One that isn't, or is missing, is refused at once with exit 3, even if the page is busy or
+  at fault too.
 - A grid's rows may differ in length, and a `.` leaves its pixel alone. Its lines end with LF or
   CR LF, and it may begin with a byte-order mark.
 - A tile at the page's edge is solid once its part of the page is all ink. Otherwise it's coded as a

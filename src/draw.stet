@@ -55,7 +55,6 @@ fn along(from: Coordinate, to: Coordinate, step: Coordinate, steps: Coordinate) 
 
 // Paints each # of a grid like those that are exported. A . leaves its pixel as it is.
 pub fn grid(edit canvas: Canvas, pen: Pen, corner: Point, file: io.File) {
-  grid_file.check_kind(file)
   layout = canvas.layout
   layout.check_point(pen.layer, corner)
   _ = grid_file.each_piece(file, piece => {

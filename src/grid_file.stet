@@ -10,12 +10,14 @@ pub data Piece { row: Size, column: Size, pixels: [u8] } where not pixels.is_emp
 const byte_order_mark = "\u{feff}"
 const pixel_characters = ascii_set("#.")
 
-pub fn check_kind(file: io.File) {
+pub fn open(path: Path) -> io.File {
+  file = io.open(path)
   kind = file.stat().kind
   if kind is :folder { fail file.error(:is_folder) }
 
   // A pipe from an export of this page would wait for our lock, while we waited for the pipe.
   if kind is not :file { fail file.error(:not_file) }
+  file
 }
 
 // Returns the number of rows, including empty ones. A line ends with LF or CR LF, which the last

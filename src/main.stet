@@ -116,19 +116,18 @@ fn FillOptions.bucket(self) -> Bucket {
   Bucket {
     pen: PenOptions { layer: @layer, erase: @erase }.pen(),
     lines: @lines?.layers else [],
-    tone: if @tone is some(file) { Tone.read(io.open(file.path())) } else { none },
+    tone: if @tone is some(file) { Tone.read(grid_file.open(file.path())) } else { none },
   }
 }
 
 fn run(folder: Path, memory: Size, command: Command) {
   // A grid or a tone is never looked at only after a wait for the page.
-  claim before grid_file.check_kind(_) { Store.open_to_edit never called }
+  claim before grid_file.open(_) { Store.open_to_edit never called }
 
   match command {
     :new(width, height, options) =>
       store.create(folder, Layout { width, height, layers: options.layers })
-    :draw(shape) =>
-      print_change(canvas.change(folder, memory, (edit page) => draw_shape(edit page, shape)))
+    :draw(shape) => print_change(draw_shape(folder, memory, shape))
     :fill(x, y, options) => print_change(fill.run(folder, memory, options.bucket(), Point { x, y }))
     :undo(options) => {
       var opened = Store.open_to_edit(folder)
@@ -146,14 +145,20 @@ fn run(folder: Path, memory: Size, command: Command) {
   }
 }
 
-fn draw_shape(edit page: Canvas, shape: Shape) {
+fn draw_shape(folder: Path, memory: Size, shape: Shape) -> Int {
   match shape {
-    :rect(x, y, width, height, options) =>
+    :rect(x, y, width, height, options) => canvas.change(folder, memory, (edit page) => {
       draw.rectangle(edit page, options.pen(), Rectangle { x, y, width, height })
-    :line(x1, y1, x2, y2, options) =>
+    })
+    :line(x1, y1, x2, y2, options) => canvas.change(folder, memory, (edit page) => {
       draw.line(edit page, options.pen(), Point { x: x1, y: y1 }, Point { x: x2, y: y2 })
-    :grid(x, y, file, options) =>
-      draw.grid(edit page, options.pen(), Point { x, y }, io.open(file.path()))
+    })
+    :grid(x, y, file, options) => {
+      grid = grid_file.open(file.path())
+      canvas.change(folder, memory, (edit page) => {
+        draw.grid(edit page, options.pen(), Point { x, y }, grid)
+      })
+    }
   }
 }
 

@@ -33,7 +33,6 @@ pub spec fn Tone.marks(self, x: Int, y: Int) -> Bool {
 }
 
 pub fn Tone.read(file: io.File) -> Tone {
-  grid_file.check_kind(file)
   var grid = List<List<u8>>()
   height = grid_file.each_piece(file, piece => {
     if piece.row >= max_side or piece.column + piece.pixels.size > max_side { fail BadTone {} }
