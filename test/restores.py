@@ -1,0 +1,55 @@
+#!/usr/bin/env python3
+# Restores a backup with the shell's own tools, while commands are using the page.
+import os
+import pathlib
+import subprocess
+import time
+
+
+def start(*arguments):
+    command = [os.environ["PROGRAM"], *map(str, arguments)]
+    return subprocess.Popen(command, stdout=subprocess.PIPE, stderr=subprocess.PIPE, bufsize=0)
+
+
+def run(*arguments):
+    assert start(*arguments).wait() == 0, arguments
+
+
+def shell(line):
+    subprocess.run(line, shell=True, check=True)
+
+
+def contents(folder):
+    return {path.name: path.read_bytes() for path in pathlib.Path(folder).iterdir()}
+
+
+# A command only sleeps when it's waiting for the page.
+def wait_until_asleep(process):
+    while pathlib.Path(f"/proc/{process.pid}/stat").read_text().rpartition(") ")[2][0] != "S":
+        assert process.poll() is None, "it didn't wait"
+        time.sleep(0.001)
+
+
+for restore in [
+    "mv page aside; mv backup page",
+    "mkdir aside; mv page/* aside; mv backup/* page",
+    "cp -r page aside; rm -r page; cp -r backup page",
+]:
+    for arguments in ["draw rect 5 0 2 1", "fill 9 9", "undo"]:
+        shell("rm -rf page backup aside")
+        run("page", "new", 2000, 2000)
+        run("page", "draw", "rect", 0, 0, 3, 1)
+        shell("cp -r page backup")
+        before = contents("page")
+
+        export = start("page", "export", 0, 0, 2000, 2000)
+        export.stdout.read(1)
+        change = start("page", *arguments.split())
+        wait_until_asleep(change)
+        shell(restore)
+        export.communicate()
+        output, message = change.communicate()
+
+        assert (change.returncode, output) == (3, b""), (restore, arguments, output)
+        assert message.count(b"\n") == 1 and b"replaced" in message, message
+        assert export.returncode == 0 and contents("page") == contents("aside") == before
