@@ -20,6 +20,9 @@ None.
    me a wrong drawing, and no command on such a page destroys the work in its other files.
 9. Telling whether the files belong together takes no more time or memory on a larger page, or on
    one with more steps.
+10. No option that I give is silently dropped for another.
+11. Within the limits that README.md gives, restoring a whole backup while a command waits spoils
+    neither copy.
 
 ## Other rules
 - A page's sides are at most 2,147,483,647 pixels, and it has at most 65,535 layers. Both are fixed

@@ -81,7 +81,8 @@ pub fn open_scratch(folder: Path, layout: Layout, memory: Size) -> Canvas {
 
 // Runs `paint` as one step, which happens whole or not at all, and returns how many pixels changed.
 pub fn change<E>(folder: Path, memory: Size, paint: fn(edit Canvas) fails E) -> Int {
-  run_step(folder, memory, paint) catch failure {
+  opened = Store.open_to_edit(folder)
+  run_step(opened, memory, paint) catch failure {
     // Opening the store reverses the step, which gives back the room that it took on the disk. If
     // this fails too, the next command does it, and the first failure is the one to report.
     _ = Store.open_to_edit(folder) catch _ {}
@@ -89,10 +90,10 @@ pub fn change<E>(folder: Path, memory: Size, paint: fn(edit Canvas) fails E) -> 
   }
 }
 
-fn run_step<E>(folder: Path, memory: Size, paint: fn(edit Canvas) fails E) -> Int {
+fn run_step<E>(take opened: Store, memory: Size, paint: fn(edit Canvas) fails E) -> Int {
   claim if succeeds { Canvas.finish_step returned _ }
 
-  var canvas = Canvas.new(:store(Store.open_to_edit(folder)), memory)
+  var canvas = Canvas.new(:store(opened), memory)
   paint(edit canvas)
   canvas.finish_step()
   canvas.changed_pixels

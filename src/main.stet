@@ -14,7 +14,7 @@ import ./geometry { Coordinate, Layer, Layout, Length, Outside, Point, Rectangle
 import ./grid_file { BadGrid }
 import ./layer_list { LayerList }
 import ./scratch { Scratch }
-import ./store { FolderProblem, Mismatch, StepCount, Store }
+import ./store { FolderProblem, Mismatch, Replaced, StepCount, Store }
 import ./tone { BadTone, Tone }
 import ./work_list { WorkList }
 
@@ -206,6 +206,7 @@ fn main() -> u8 {
       TooFewSteps { steps } => io.report(refused, "canvas: there are only {steps} steps to undo")
       Damaged(damage) => io.report(file_trouble, "canvas: {damage}")
       Mismatch(mismatch) => io.report(file_trouble, "canvas: {mismatch}")
+      Replaced(replaced) => io.report(file_trouble, "canvas: {replaced}")
       io.Error(error) => io.report(file_trouble, "canvas: {error}")
     }
   }

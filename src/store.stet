@@ -43,6 +43,18 @@ pub Mismatch is Shown {
   }
 }
 
+// One of the page's files lost its name, as in a restore, while we waited for the lock.
+pub data Replaced { file: Text }
+
+pub Replaced is Shown {
+  fn text(self) -> LogLine {
+    "{@file} was replaced or removed while this command was waiting"
+  }
+}
+
+// They are all opened before the wait for the lock, so a restore of any of them can be noticed.
+data Files { head: io.File, history: io.File, tiles: io.File }
+
 fn head_path(folder: Path) -> Path { "{folder}/canvas.head" }
 
 fn history_path(folder: Path) -> Path { "{folder}/canvas.history" }
@@ -84,11 +96,11 @@ spec fn Store.is_between_steps(self) -> Bool {
 pub fn Store.open_to_edit(folder: Path) -> Store {
   claim if succeeds { result.is_between_steps() }
   claim before Store.recover(_, _) { has_sole_lock() }
-  claim never uses files except [files.read, open_head, io.File.lock, Store.recover]
+  claim never uses files except [files.read, Files.open, io.File.lock, Store.recover]
 
-  head_file = open_head(folder, is_read_only: false)
-  head_file.lock()
-  Store.recover(folder, head_file)
+  files = Files.open(folder, is_read_only: false)
+  files.head.lock()
+  Store.recover(folder, files)
 }
 
 // Shares the store with other readers, and writes nothing, unless a run was cut short.
@@ -100,16 +112,16 @@ pub fn Store.open_to_read(folder: Path) -> Store {
   claim if succeeds { last io.File.lock(_, _, is_shared) returned _ and is_shared }
 
   loop {
-    shared_file = open_head(folder, is_read_only: true)
-    shared_file.lock(shared: true)
-    store = Store.open(folder, shared_file, is_read_only: true)
+    shared_files = Files.open(folder, is_read_only: true)
+    shared_files.head.lock(shared: true)
+    store = Store.open(folder, shared_files)
     if not store.head.state.has_unfinished_step() and not store.head.is_split { return store }
     store.head.unlock()
 
     // Another reader may recover first and then read for a long time, so we soon look again.
-    head_file = open_head(folder, is_read_only: false)
-    head_file.lock(wait: 100ms) catch io.Error { reason: :busy, .. } { continue }
-    _ = Store.recover(folder, head_file)
+    files = Files.open(folder, is_read_only: false)
+    files.head.lock(wait: 100ms) catch io.Error { reason: :busy, .. } { continue }
+    _ = Store.recover(folder, files)
   }
 }
 
@@ -117,7 +129,7 @@ spec fn has_sole_lock() -> Bool {
   last io.File.lock(_, _, is_shared) returned _ and not is_shared
 }
 
-fn Store.recover(folder: Path, take head_file: io.File) -> Store {
+fn Store.recover(folder: Path, take files: Files) -> Store {
   claim if succeeds { result.is_between_steps() }
 
   // Recovery takes back just the head's unfinished step, and has no other way to change the files.
@@ -148,7 +160,7 @@ fn Store.recover(folder: Path, take head_file: io.File) -> Store {
   claim before Head.confirm(_) { Store.open returned _ }
   claim before Head.save(_, _) { Head.confirm returned _ }
 
-  var store = Store.open(folder, head_file, is_read_only: false)
+  var store = Store.open(folder, files)
   state = store.head.state
   if not state.has_unfinished_step() {
     store.head.confirm()
@@ -170,13 +182,17 @@ fn Store.recover(folder: Path, take head_file: io.File) -> Store {
   store
 }
 
-fn open_head(folder: Path, is_read_only: Bool) -> io.File {
+fn Files.open(folder: Path, is_read_only: Bool) -> Files {
   if not has_page(folder) { fail FolderProblem.no_page }
-  open_file(head_path(folder), is_read_only)
+  Files {
+    head: open_file(head_path(folder), is_read_only),
+    history: open_file(history_path(folder), is_read_only),
+    tiles: open_file(tiles_path(folder), is_read_only),
+  }
 }
 
 // The head's file has been locked.
-fn Store.open(folder: Path, take head_file: io.File, is_read_only: Bool) -> Store {
+fn Store.open(folder: Path, take files: Files) -> Store {
   // No store is opened unless the label of its tiles suits its head.
   claim if succeeds {
     any label.read(file, at) returned found {
@@ -189,14 +205,22 @@ fn Store.open(folder: Path, take head_file: io.File, is_read_only: Bool) -> Stor
   // To tell that, it reads no block of the drawing and no history, and it writes nothing.
   claim label.read.calls.size <= 1
   claim never uses io.File.read_exact except [Head.read, label.read]
-  claim never uses files except [files.read, open_file]
+  claim never uses files except [files.read]
 
-  head = Head.read(head_file)
-  history = History.of(open_file(history_path(folder), is_read_only))
-  tiles = open_file(tiles_path(folder), is_read_only)
+  check_in_place(files.head, head_path(folder))
+  check_in_place(files.history, history_path(folder))
+  check_in_place(files.tiles, tiles_path(folder))
+  head = Head.read(take files.head)
+  history = History.of(take files.history)
+  tiles = take files.tiles
   check_together(head, tiles)
   block_count = head.state.finished.block_count
   Store { head, history, tiles, block_count }
+}
+
+fn check_in_place(file: io.File, path: Path) {
+  is_in_place = io.stat(path) is some(found) and found.is_same_file(file.stat())
+  if not is_in_place { fail Replaced { file: file.name } }
 }
 
 // Fails unless these are the tiles that the head describes.
