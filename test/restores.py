@@ -53,3 +53,20 @@ for restore in [
         assert (change.returncode, output) == (3, b""), (restore, arguments, output)
         assert message.count(b"\n") == 1 and b"replaced" in message, message
         assert export.returncode == 0 and contents("page") == contents("aside") == before
+
+# The two pages' tiles have one size and one time, so after `cp -p` only their contents differ.
+for restore in ["cp backup/* page/", "cp -p backup/* page/"]:
+    shell("rm -rf page backup")
+    for page in ["page", "backup"]:
+        run(page, "new", 2000, 8000)
+        run(page, "fill", 0, 0)
+    run("page", "fill", 0, 0, "--erase")
+    shell("touch -r page/canvas.tiles backup/canvas.tiles")
+
+    export = start("page", "export", 0, 0, 2000, 8000)
+    export.stdout.read(1)
+    shell(restore)
+    output, message = export.communicate()
+    assert b"#" not in output, "the export shows two drawings"
+    assert export.returncode == 3 and b"written over" in message, message
+    assert contents("page") == contents("backup")
