@@ -22,7 +22,7 @@ None.
    one with more steps.
 10. No option that I give is silently dropped for another.
 11. Within the limits that README.md gives, restoring a whole backup while a command waits spoils
-    neither copy.
+    neither copy, and an export that succeeds shows one drawing.
 
 ## Other rules
 - A page's sides are at most 2,147,483,647 pixels, and it has at most 65,535 layers. Both are fixed

@@ -57,6 +57,9 @@ pub fn read(tiles: io.File, at: Int) -> Label {
   decode(tiles.read_exact(at, block_size) else return missing)
 }
 
+// Returns the newer half's stamp without testing its checksum, which is much quicker than `read`.
+pub fn peek(tiles: io.File, at: Int) -> Stamp? { (try tiles.read_exact(at, 8)).le64(0) }
+
 pub fn encode(newer: Stamp, older: Stamp) -> List<u8> { encode_half(newer) + encode_half(older) }
 
 fn decode(block: [u8]) -> Label {

@@ -14,7 +14,7 @@ import ./geometry { Coordinate, Layer, Layout, Length, Outside, Point, Rectangle
 import ./grid_file { BadGrid }
 import ./layer_list { LayerList }
 import ./scratch { Scratch }
-import ./store { FolderProblem, Mismatch, Replaced, StepCount, Store }
+import ./store { FolderProblem, Mismatch, Overwritten, Replaced, StepCount, Store }
 import ./tone { BadTone, Tone }
 import ./work_list { WorkList }
 
@@ -207,6 +207,7 @@ fn main() -> u8 {
       Damaged(damage) => io.report(file_trouble, "canvas: {damage}")
       Mismatch(mismatch) => io.report(file_trouble, "canvas: {mismatch}")
       Replaced(replaced) => io.report(file_trouble, "canvas: {replaced}")
+      Overwritten(overwritten) => io.report(file_trouble, "canvas: {overwritten}")
       io.Error(error) => io.report(file_trouble, "canvas: {error}")
     }
   }

@@ -3,7 +3,7 @@ import io
 import ./checksum { Damaged }
 import ./geometry { Layout }
 import ./scratch { Scratch }
-import ./store { Block, Store, contents_size }
+import ./store { Block, Overwritten, Store, contents_size }
 
 // Where the blocks are kept.
 pub type Backing = store(Store) | scratch(Scratch)
@@ -91,7 +91,8 @@ fn locate(address: Size, wanted: Size) -> (Size, Size, Size) {
   (address / contents_size, start, min(wanted, contents_size - start))
 }
 
-fn Space.cached(edit self, number: Size) -> edit CachedBlock fails Damaged | io.Error {
+fn Space.cached(edit self, number: Size) -> edit CachedBlock
+    fails Damaged | Overwritten | io.Error {
   if not @cache.has(number) {
     if @cache.size >= @max_blocks { @empty_cache() }
     block = match @backing {

@@ -25,8 +25,13 @@ pub type Store {
   head: Head,  // The store's lock is on this file.
   history: History,
   tiles: io.File,
-  block_count: Size,  // This includes the blocks that the unfinished step has added.
+  block_count: Size,        // This includes the blocks that the unfinished step has added.
+  opened_as: Fingerprint?,  // Only a reader has one, since a change writes to the tiles itself.
 }
+
+// What changes when the tiles are written over. A copy may keep their time, and a page of the first
+// release has no label, so it takes both.
+data Fingerprint { stat: io.Stat, stamp: Stamp? }
 
 // The folder has no page in it, or already has one.
 pub type FolderProblem = no_page | has_page
@@ -52,8 +57,16 @@ pub Replaced is Shown {
   }
 }
 
+// Something that ignores the lock, such as a restore, wrote to the tiles while we were reading
+// them.
+pub data Overwritten { file: Text }
+
+pub Overwritten is Shown {
+  fn text(self) -> LogLine { "{@file} was written over while this command was reading it" }
+}
+
 // They are all opened before the wait for the lock, so a restore of any of them can be noticed.
-data Files { head: io.File, history: io.File, tiles: io.File }
+data Files { head: io.File, history: io.File, tiles: io.File, is_read_only: Bool }
 
 fn head_path(folder: Path) -> Path { "{folder}/canvas.head" }
 
@@ -188,6 +201,7 @@ fn Files.open(folder: Path, is_read_only: Bool) -> Files {
     head: open_file(head_path(folder), is_read_only),
     history: open_file(history_path(folder), is_read_only),
     tiles: open_file(tiles_path(folder), is_read_only),
+    is_read_only,
   }
 }
 
@@ -210,12 +224,15 @@ fn Store.open(folder: Path, take files: Files) -> Store {
   check_in_place(files.head, head_path(folder))
   check_in_place(files.history, history_path(folder))
   check_in_place(files.tiles, tiles_path(folder))
+
+  stat = files.tiles.stat()  // This comes before any read, so that no later write is missed.
   head = Head.read(take files.head)
   history = History.of(take files.history)
   tiles = take files.tiles
-  check_together(head, tiles)
+  found = check_together(head, tiles)
+  opened_as = if files.is_read_only { Fingerprint { stat, stamp: found.newer } } else { none }
   block_count = head.state.finished.block_count
-  Store { head, history, tiles, block_count }
+  Store { head, history, tiles, block_count, opened_as }
 }
 
 fn check_in_place(file: io.File, path: Path) {
@@ -223,13 +240,13 @@ fn check_in_place(file: io.File, path: Path) {
   if not is_in_place { fail Replaced { file: file.name } }
 }
 
-// Fails unless these are the tiles that the head describes.
-fn check_together(head: Head, tiles: io.File) {
+// Returns the tiles' label, and fails unless they are the ones that the head describes.
+fn check_together(head: Head, tiles: io.File) -> label.Label {
   state = head.state
   found = check_label(head, tiles, state.finished.label_start())
   size = tiles.size()
   if size < state.finished.tiles_end() { fail Damaged { file: tiles.name } }
-  if state.has_unfinished_step() { return }
+  if state.has_unfinished_step() { return found }
 
   if state.finished.stamp == unstamped {
     // With no stamp to go by, only blocks that the head doesn't know of show a later step.
@@ -237,6 +254,8 @@ fn check_together(head: Head, tiles: io.File) {
   } else if not found.is_whole() {
     fail Damaged { file: tiles.name }
   }
+
+  found
 }
 
 // Returns the label that is here, and fails unless it suits the head.
@@ -289,7 +308,18 @@ fn Store.read_sealed(self, number: Size) -> List<u8> {
     }
   }
 
-  @tiles.read_exact(@start_of(number), block_size) else fail @damage()
+  sealed = @tiles.read_exact(@start_of(number), block_size)
+
+  // This comes after the read, so that it vouches for those very bytes.
+  if @opened_as is some(first) and @fingerprint() != first {
+    fail Overwritten { file: @tiles.name }
+  }
+
+  sealed else fail @damage()
+}
+
+fn Store.fingerprint(self) -> Fingerprint {
+  Fingerprint { stat: @tiles.stat(), stamp: label.peek(@tiles, @head.state.finished.label_start()) }
 }
 
 // Writes the blocks as part of the current step, which begins here if there is none. Each is listed
