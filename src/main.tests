@@ -1,8 +1,8 @@
 // These tests run the real main on a simulated machine.
 import file_details
 import server/scenarios {
-  CommandResult, check_all_or_nothing, check_concurrent, main_host, read_file_bytes, remove_file,
-  run_command, set_disk_fault, start_command, write_file,
+  CommandResult, HostProcess, check_all_or_nothing, check_concurrent, main_host, read_file_bytes,
+  remove_file, run_command, set_disk_fault, start_command, write_file,
 }
 import sim
 
@@ -784,8 +784,7 @@ test "a command that waits during a restore runs on the restored page, or change
     (replaced, restored) = (page_files(), page_files("backup"))
     process = main_host().run_function(() => {
       _change = Store.open_to_edit("page") catch _ { panic("the page opens") }
-      waiting = start_command("page {command.arguments}")
-      expect waiting.wait_for_exit(100ms) is none
+      waiting = start_waiting(command.arguments)
       restore.run()
       waiting
     })
@@ -826,4 +825,54 @@ test "whenever a backup is moved into place, a draw is whole on one copy or made
 
     expect (result.exit_code, changed) is (0, 1) | (3, 0)
   })
+}
+
+// Starts a command, and expects it to be waiting still after this time.
+fn start_waiting(arguments: Str, time: Duration = 100ms) -> HostProcess {
+  process = start_command("page {arguments}")
+  expect process.wait_for_exit(time) is none
+  process
+}
+
+test "a reader lets all the changes that are waiting go first" with scenarios {
+  with_page(() => {
+    _ = output_of("draw rect 0 0 3 1")
+    arguments = each("export 0 0 12 1", "info")
+    (changes, reader) = during_export(() => {
+      var waiting: List<HostProcess> = [
+        start_waiting(each("draw rect 5 0 2 1", "fill 9 9", "undo")),
+      ]
+      for x in 0..each(0, 2) { waiting.push(start_waiting("draw rect {x + 9} 0 1 1")) }
+      (waiting, start_waiting(arguments, each(10ms, 4500ms)))
+    })
+
+    for change in changes { expect change.wait_for_exit(500ms) == 0 }
+    expect reader.wait_for_exit(100ms) == 0 and reader.stdout() == output_of(arguments)
+  })
+}
+
+test "readers go ahead side by side if a change hasn't begun after 5 seconds" with scenarios {
+  with_page(() => {
+    change = during_export(() => {
+      waiting = start_waiting("draw rect 0 0 2 1", each(100ms, 6s))
+      readers = List.filled_by(3, _ => start_command("page export 0 0 3 1"))
+      expect readers[0].wait_for_exit(4990ms) is none
+      for reader in readers {
+        expect reader.wait_for_exit(50ms) == 0 and reader.stdout() == "...\n"
+      }
+
+      waiting
+    })
+
+    expect change.wait_for_exit(500ms) == 0 and top_row() == "##..........\n"
+  })
+}
+
+test "a change that is killed while it waits holds up no reader" with scenarios {
+  with_page(() => during_export(() => {
+    change = start_waiting("draw rect 0 0 2 1")
+    reader = start_waiting("export 0 0 3 1")
+    change.signal(:kill)
+    expect reader.wait_for_exit(50ms) == 0 and reader.stdout() == "...\n"
+  }))
 }

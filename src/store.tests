@@ -654,3 +654,11 @@ test "so does a reader of a page that has no label, if the copy has another time
   expect undo()
   read_during_restore(backup, keeps_time: false, size: each(0, 100, 100_000))
 }
+
+test "a reader needs no permission to write" {
+  first_step()
+  for name in io.list_names("page") { file_details.chmod("page/{name}", 0o444) }
+  file_details.chmod("page", 0o555)
+  expect undo() fails io.Error { reason: :denied, .. }
+  expect saved() == [1, 2, 0, 0]
+}
