@@ -1,7 +1,9 @@
 # Notes
 
 ## Open questions
-None.
+- Should a change ever give up waiting? It waits for a running export however long that takes, so
+  `canvas page export … | (canvas page undo; cat)` hangs once the pipe is full, against the aim of
+  rule 12. That can't be told from a slow reader, and no time limit was asked for, so there is none.
 
 ## Rules that must always hold
 1. A fill's area is exactly the pixels that are connected to the one I picked. It paints those that
@@ -23,6 +25,8 @@ None.
 10. No option that I give is silently dropped for another.
 11. Within the limits that README.md gives, restoring a whole backup while a command waits spoils
     neither copy, and an export that succeeds shows one drawing.
+12. Within the limits that README.md gives, commands on one page never wait for each other for good,
+    and a stream of short exports can't hold off a change.
 
 ## Other rules
 - A page's sides are at most 2,147,483,647 pixels, and it has at most 65,535 layers. Both are fixed
@@ -47,8 +51,7 @@ None.
 - A tile at the page's edge is solid once its part of the page is all ink. Otherwise it's coded as a
   whole tile, with paper beyond the edge. If its runs take as many bytes as its pixels, it's raw.
 - A slot that a tile leaves is reused for another of about its size. Only undo shrinks the files.
-- A change waits for all other commands on the page, and they wait for it. Exports run side by
-  side, and need no permission to write unless a change or an undo was cut short.
+- An export needs no permission to write, unless a change or an undo was cut short.
 - A command that is killed or fails in its last moments may still have happened, and an undo that
   has begun is finished by the next command. `info` shows the number of steps, so look there before
   repeating an undo.

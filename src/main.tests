@@ -868,6 +868,21 @@ test "readers go ahead side by side if a change hasn't begun after 5 seconds" wi
   })
 }
 
+test "a reader doesn't wait for a change that came after it" with scenarios {
+  with_page(() => during_export(() => {
+    earlier = List.filled_by(each(1..=3), _ => start_waiting("draw rect 0 0 2 1"))
+    reader = start_waiting("export 0 0 3 1")
+    later = start_waiting("fill 0 0")
+    for change in reverse earlier {
+      expect reader.wait_for_exit(100ms) is none
+      change.signal(:kill)
+    }
+
+    expect reader.wait_for_exit(50ms) == 0
+    later.signal(:kill)
+  }))
+}
+
 test "a change that is killed while it waits holds up no reader" with scenarios {
   with_page(() => during_export(() => {
     change = start_waiting("draw rect 0 0 2 1")

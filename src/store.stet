@@ -13,6 +13,7 @@ import ./geometry { Layout }
 import ./head { Head, Mark, Stamp, State, unstamped }
 import ./history { History, Record }
 import ./label
+import ./turns
 
 pub const contents_size = block_size - checksum.size
 
@@ -22,8 +23,8 @@ pub data Block { number: Size, contents: List<u8> } where contents.size == conte
 pub type StepCount = Int where 1 <= it <= 2_147_483_647
 
 pub type Store {
-  head: Head,  // The store's lock is on this file.
-  history: History,
+  head: Head,        // The store's lock is on this file.
+  history: History,  // The queue is on this one, since some systems mix up the two kinds of lock.
   tiles: io.File,
   block_count: Size,        // This includes the blocks that the unfinished step has added.
   opened_as: Fingerprint?,  // Only a reader has one, since a change writes to the tiles itself.
@@ -109,9 +110,10 @@ spec fn Store.is_between_steps(self) -> Bool {
 pub fn Store.open_to_edit(folder: Path) -> Store {
   claim if succeeds { result.is_between_steps() }
   claim before Store.recover(_, _) { has_sole_lock() }
-  claim never uses files except [files.read, Files.open, io.File.lock, Store.recover]
+  claim never uses files except [files.read, Files.open, turns.join, io.File.lock, Store.recover]
 
   files = Files.open(folder, is_read_only: false)
+  turns.join(files.history)
   files.head.lock()
   Store.recover(folder, files)
 }
@@ -124,8 +126,10 @@ pub fn Store.open_to_read(folder: Path) -> Store {
   // The lock that it keeps is a shared one, however it got there.
   claim if succeeds { last io.File.lock(_, _, is_shared) returned _ and is_shared }
 
+  deadline = Clock.monotonic() + turns.max_wait
   loop {
     shared_files = Files.open(folder, is_read_only: true)
+    turns.give_way(shared_files.history, deadline)
     shared_files.head.lock(shared: true)
     store = Store.open(folder, shared_files)
     if not store.head.state.has_unfinished_step() and not store.head.is_split { return store }
