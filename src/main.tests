@@ -891,3 +891,32 @@ test "a change that is killed while it waits holds up no reader" with scenarios 
     expect reader.wait_for_exit(50ms) == 0 and reader.stdout() == "...\n"
   }))
 }
+
+fn head_stat() -> io.Stat? {
+  main_host().run_function(() => io.stat("page/canvas.head") catch _ { panic("the disk works") })
+}
+
+// Takes the page as an export does, if it's free.
+fn try_to_lock() -> io.File? {
+  main_host().run_function(() => {
+    file = io.open("page/canvas.head") catch _ { panic("the page has a head") }
+    file.lock(wait: 0s, shared: true) catch _ { return none }
+    some(file)
+  })
+}
+
+test "a change that has had its turn and failed doesn't wait for a later export" with scenarios {
+  with_page(() => {
+    untouched = head_stat()
+    operation = each(1..=40)
+    (exit_code, lock) = sim.pause_at_file_operation(
+      operation,
+      1m,
+      () => start_command("page draw rect 599 0 2 1").wait_for_exit(1s),
+      _ => if head_stat() == untouched { none } else { try_to_lock() },
+    )
+
+    if operation == 40 { expect lock is none }  // So no operation was left out.
+    expect exit_code == 1
+  })
+}
