@@ -83,9 +83,9 @@ pub fn open_scratch(folder: Path, layout: Layout, memory: Size) -> Canvas {
 pub fn change<E>(folder: Path, memory: Size, paint: fn(edit Canvas) fails E) -> Int {
   opened = Store.open_to_edit(folder)
   run_step(opened, memory, paint) catch failure {
-    // Opening the store reverses the step, which gives back the room that it took on the disk. If
-    // this fails too, the next command does it, and the first failure is the one to report.
-    _ = Store.open_to_edit(folder) catch _ {}
+    // Reversing the step gives back the room that it took on the disk. If this fails too, the next
+    // command does it, and the first failure is the one to report.
+    store.try_to_recover(folder) catch _ {}
     fail failure
   }
 }

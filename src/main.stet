@@ -82,6 +82,7 @@ type TooFewSteps { steps: Size }
 claim never uses files except [
   files.read,
   store.create,
+  store.try_to_recover,
   Store.open_to_edit,
   Store.open_to_read,
   Store.write,

@@ -908,7 +908,7 @@ fn try_to_lock() -> io.File? {
 test "a change that has had its turn and failed doesn't wait for a later export" with scenarios {
   with_page(() => {
     untouched = head_stat()
-    operation = each(1..=40)
+    operation = each(1..=60)
     (exit_code, lock) = sim.pause_at_file_operation(
       operation,
       1m,
@@ -916,7 +916,7 @@ test "a change that has had its turn and failed doesn't wait for a later export"
       _ => if head_stat() == untouched { none } else { try_to_lock() },
     )
 
-    if operation == 40 { expect lock is none }  // So no operation was left out.
+    if operation == 60 { expect lock is none }  // So no operation was left out.
     expect exit_code == 1
   })
 }

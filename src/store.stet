@@ -136,10 +136,18 @@ pub fn Store.open_to_read(folder: Path) -> Store {
     store.head.unlock()
 
     // Another reader may recover first and then read for a long time, so we soon look again.
-    files = Files.open(folder, is_read_only: false)
-    files.head.lock(wait: 100ms) catch io.Error { reason: :busy, .. } { continue }
-    _ = Store.recover(folder, files)
+    try_to_recover(folder)
   }
+}
+
+// Reverses any unfinished step, unless the store stays busy. Whoever has it will then see to that.
+pub fn try_to_recover(folder: Path) {
+  claim before Store.recover(_, _) { has_sole_lock() }
+  claim never uses files except [files.read, Files.open, io.File.lock, Store.recover]
+
+  files = Files.open(folder, is_read_only: false)
+  files.head.lock(wait: 100ms) catch io.Error { reason: :busy, .. } { return }
+  _ = Store.recover(folder, files)
 }
 
 spec fn has_sole_lock() -> Bool {
