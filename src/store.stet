@@ -110,6 +110,7 @@ spec fn Store.is_between_steps(self) -> Bool {
 pub fn Store.open_to_edit(folder: Path) -> Store {
   claim if succeeds { result.is_between_steps() }
   claim before Store.recover(_, _) { has_sole_lock() }
+  claim before io.File.lock(_, _, _) { turns.join returned _ }
   claim never uses files except [files.read, Files.open, turns.join, io.File.lock, Store.recover]
 
   files = Files.open(folder, is_read_only: false)
@@ -121,6 +122,8 @@ pub fn Store.open_to_edit(folder: Path) -> Store {
 // Shares the store with other readers, and writes nothing, unless a run was cut short.
 pub fn Store.open_to_read(folder: Path) -> Store {
   claim if succeeds { result.is_between_steps() }
+  claim if succeeds { result.opened_as is not none }
+  claim before io.File.lock(_, _, _) { turns.give_way returned _ }
   claim before Store.recover(_, _) { has_sole_lock() }
 
   // The lock that it keeps is a shared one, however it got there.
@@ -219,6 +222,13 @@ fn Files.open(folder: Path, is_read_only: Bool) -> Files {
 
 // The head's file has been locked.
 fn Store.open(folder: Path, take files: Files) -> Store {
+  // Nothing is read until each of the three files has been found to have its name still.
+  claim before io.File.read_exact(_, _, _) {
+    is_in_place(files.head.name)
+      and is_in_place(files.history.name)
+      and is_in_place(files.tiles.name)
+  }
+
   // No store is opened unless the label of its tiles suits its head.
   claim if succeeds {
     any label.read(file, at) returned found {
@@ -247,9 +257,17 @@ fn Store.open(folder: Path, take files: Files) -> Store {
   Store { head, history, tiles, block_count, opened_as }
 }
 
+spec fn is_in_place(name: Str) -> Bool {
+  any io.File.stat(file) returned held {
+    file.name == name and any io.stat(_) returned some(found) {
+      found.device == held.device and found.inode == held.inode
+    }
+  }
+}
+
 fn check_in_place(file: io.File, path: Path) {
-  is_in_place = io.stat(path) is some(found) and found.is_same_file(file.stat())
-  if not is_in_place { fail Replaced { file: file.name } }
+  is_same = io.stat(path) is some(found) and found.is_same_file(file.stat())
+  if not is_same { fail Replaced { file: file.name } }
 }
 
 // Returns the tiles' label, and fails unless they are the ones that the head describes.
@@ -320,9 +338,18 @@ fn Store.read_sealed(self, number: Size) -> List<u8> {
     }
   }
 
-  sealed = @tiles.read_exact(@start_of(number), block_size)
+  // A reader gets no block unless, after that was read, the tiles looked as they did at first.
+  claim if succeeds and @opened_as is some(first) {
+    after io.File.read_exact(_, _, size) returned _ {
+      size != block_size or io.File.stat returned first.stat
+    }
+  }
 
-  // This comes after the read, so that it vouches for those very bytes.
+  claim if succeeds and @opened_as is some(first) {
+    after io.File.stat(_) returned _ { label.peek returned first.stamp }
+  }
+
+  sealed = @tiles.read_exact(@start_of(number), block_size)
   if @opened_as is some(first) and @fingerprint() != first {
     fail Overwritten { file: @tiles.name }
   }
