@@ -1,5 +1,8 @@
 # Reviews
 
+Bugs 1 to 3, the mixed export and the repeated option have since been fixed. The owner accepted the
+other findings as limits, which README.md and NOTES.md give.
+
 ## 2027-01-08, of c3dca43
 
 Two bugs were found. Both involve a command that is waiting for an export of the same page.
