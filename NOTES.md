@@ -1,10 +1,5 @@
 # Notes
 
-## Open questions
-- Should a change ever give up waiting? It waits for a running export however long that takes, so
-  `canvas page export … | (canvas page undo; cat)` hangs once the pipe is full, against the aim of
-  rule 12. That can't be told from a slow reader, and no time limit was asked for, so there is none.
-
 ## Rules that must always hold
 1. A fill's area is exactly the pixels that are connected to the one I picked. It paints those that
    its tone marks, or all of them if it has no tone, wherever the tile borders lie and whatever the
@@ -29,44 +24,46 @@
     and a stream of short exports can't hold off a change.
 
 ## Other rules
+
+### Drawing and filling
 - A page's sides are at most 2,147,483,647 pixels, and it has at most 65,535 layers. Both are fixed
   when it's made.
 - A shape, a fill's pixel or an export that goes outside the page is refused, and not clipped.
 - Pixels that touch only at a corner aren't connected.
-- A command that changes no pixel is no step.
-- Every step is kept until it's undone, and there is no redo.
-- `undo --steps N` is one command, so it takes back all N steps or none. If the page has fewer, it's
-  refused, and says how many there are.
-- Without `--lines`, a fill looks only at its own layer. If its pixel already has the color, nothing
-  changes, with or without a tone.
-- An empty line in a tone, even at its end, is a row of no pixels, so the tone is refused.
-- A tone is read before the page is opened, so if both are at fault, the tone is the one reported.
 - A line has the same pixels whichever end it's drawn from. Where it passes midway between two
   pixels, it takes the one that is farther from its upper end.
-- A grid or a tone has to be an ordinary file, since a pipe from an export of the same page could
-  hang. One that isn't, or is missing, is refused at once with exit 3, even if the page is busy or
-  at fault too.
+
+### Grids and tones
 - A grid's rows may differ in length, and a `.` leaves its pixel alone. Its lines end with LF or
   CR LF, and it may begin with a byte-order mark.
+- An empty line in a tone, even at its end, is a row of no pixels, so the tone is refused.
+- A grid or a tone that is missing, or isn't an ordinary file, is refused with exit 3, since a pipe
+  from an export of the same page could hang. That, and any other fault in a tone, is reported at
+  once, even if the page is busy or at fault too.
+
+### Tiles and disk space
 - A tile at the page's edge is solid once its part of the page is all ink. Otherwise it's coded as a
   whole tile, with paper beyond the edge. If its runs take as many bytes as its pixels, it's raw.
 - A slot that a tile leaves is reused for another of about its size. Only undo shrinks the files.
+- Undo and recovery need no free space, unless the file system itself copies on write.
+
+### Undo and recovery
+- Every step is kept until it's undone, and there is no redo.
 - An export needs no permission to write, unless a change or an undo was cut short.
 - A command that is killed or fails in its last moments may still have happened, and an undo that
   has begun is finished by the next command. `info` shows the number of steps, so look there before
   repeating an undo.
 - A disk that garbles a sector in a power cut may leave the page reported as damaged.
-- A step that keeps coming back to more tiles than `--memory` holds may be slow, and take much disk
-  space.
-- Undo and recovery need no free space, unless the file system itself copies on write.
+
+### Files that are damaged, lost or put back
 - History that is damaged or cut short, in any of an undo's steps, stops it before it changes
   anything. The drawing can still be used, and newer steps undone, unless the damage is in a step
   that has to be reversed.
+- History past the head's last step, as in one that was put back from a later moment, is kept until
+  the next step or undo, and then dropped.
 - A step that is undone and then made again is another moment, even with the same pixels, and two
   blank pages are different pages. A copy from before a step fits again once that step is undone.
 - If canvas.tiles has no label where the head expects one, as when it's empty, the refusal says that
   the two don't belong together or that the tiles are damaged.
-- History past the head's last step, as in one that was put back from a later moment, is kept until
-  the next step or undo, and then dropped.
 - A page that has lost a file is refused by every command. If that's the history, an empty
   canvas.history in its place makes the drawing usable again.
