@@ -1,26 +1,16 @@
 #!/usr/bin/env python3
 # Restores a backup with the shell's own tools, while commands are using the page.
-import os
 import pathlib
 import subprocess
 import time
 
+from harness import Page
 
-def start(*arguments):
-    command = [os.environ["PROGRAM"], *map(str, arguments)]
-    return subprocess.Popen(command, stdout=subprocess.PIPE, stderr=subprocess.PIPE, bufsize=0)
-
-
-def run(*arguments):
-    assert start(*arguments).wait() == 0, arguments
+page, backup, aside = Page("page"), Page("backup"), Page("aside")
 
 
 def shell(line):
     subprocess.run(line, shell=True, check=True)
-
-
-def contents(folder):
-    return {path.name: path.read_bytes() for path in pathlib.Path(folder).iterdir()}
 
 
 # A command only sleeps when it's waiting for the page.
@@ -37,14 +27,14 @@ for restore in [
 ]:
     for arguments in ["draw rect 5 0 2 1", "fill 9 9", "undo"]:
         shell("rm -rf page backup aside")
-        run("page", "new", 2000, 2000)
-        run("page", "draw", "rect", 0, 0, 3, 1)
+        page.run("new", 2000, 2000)
+        page.run("draw", "rect", 0, 0, 3, 1)
         shell("cp -r page backup")
-        before = contents("page")
+        before = page.digests()
 
-        export = start("page", "export", 0, 0, 2000, 2000)
+        export = page.start("export", 0, 0, 2000, 2000)
         export.stdout.read(1)
-        change = start("page", *arguments.split())
+        change = page.start(*arguments.split(), stderr=subprocess.PIPE)
         wait_until_asleep(change)
         shell(restore)
         export.communicate()
@@ -52,21 +42,21 @@ for restore in [
 
         assert (change.returncode, output) == (3, b""), (restore, arguments, output)
         assert message.count(b"\n") == 1 and b"replaced" in message, message
-        assert export.returncode == 0 and contents("page") == contents("aside") == before
+        assert export.returncode == 0 and page.digests() == aside.digests() == before
 
 # The two pages' tiles have one size and one time, so after `cp -p` only their contents differ.
 for restore in ["cp backup/* page/", "cp -p backup/* page/"]:
     shell("rm -rf page backup")
-    for page in ["page", "backup"]:
-        run(page, "new", 2000, 8000)
-        run(page, "fill", 0, 0)
-    run("page", "fill", 0, 0, "--erase")
+    for each in [page, backup]:
+        each.run("new", 2000, 8000)
+        each.run("fill", 0, 0)
+    page.run("fill", 0, 0, "--erase")
     shell("touch -r page/canvas.tiles backup/canvas.tiles")
 
-    export = start("page", "export", 0, 0, 2000, 8000)
+    export = page.start("export", 0, 0, 2000, 8000, stderr=subprocess.PIPE)
     export.stdout.read(1)
     shell(restore)
     output, message = export.communicate()
     assert b"#" not in output, "the export shows two drawings"
     assert export.returncode == 3 and b"written over" in message, message
-    assert contents("page") == contents("backup")
+    assert page.digests() == backup.digests()

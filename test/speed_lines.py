@@ -1,59 +1,38 @@
 #!/usr/bin/env python3
 # One undo takes back a burst of 200 lines sooner than 200 undos do, and is finished after a kill.
-import filecmp
 import os
-import resource
-import shutil
 import signal
 import subprocess
 
+from harness import Page, seconds_used
+
 WIDTH, HEIGHT, LINES = 12_142, 17_197, 200
 
-
-def command(*arguments):
-    return [os.environ["PROGRAM"], *map(str, arguments)]
-
-
-def run(*arguments):
-    return subprocess.run(command(*arguments), check=True, stdout=subprocess.PIPE, text=True).stdout
-
-
-# A busy machine changes processor time less than it does the clock's.
-def seconds_used():
-    usage = resource.getrusage(resource.RUSAGE_CHILDREN)
-    return usage.ru_utime + usage.ru_stime
-
-
-def is_as_before(page):
-    return all(
-        filecmp.cmp(f"before/{name}", f"{page}/{name}", shallow=False) for name in os.listdir(page)
-    )
-
-
-run("page", "new", WIDTH, HEIGHT, "--layers", 2)
-run("page", "draw", "rect", 1000, 1000, 6000, 7000)
-shutil.copytree("page", "before")
+page = Page("page")
+page.run("new", WIDTH, HEIGHT, "--layers", 2)
+page.run("draw", "rect", 1000, 1000, 6000, 7000)
+before = page.copy_to("before")
 for line in range(LINES):
     x = line * 60
-    run("page", "draw", "line", x, 0, WIDTH - 1 - x, HEIGHT - 1, "--layer", 1 + line % 2)
-shutil.copytree("page", "singly")
-shutil.copytree("page", "killed")
+    page.run("draw", "line", x, 0, WIDTH - 1 - x, HEIGHT - 1, "--layer", 1 + line % 2)
+singly = page.copy_to("singly")
+killed = page.copy_to("killed")
 
 start = seconds_used()
-assert run("page", "undo", "--steps", LINES) == "undone, 1 step left\n"
-together = seconds_used() - start
+assert page.run("undo", "--steps", LINES) == "undone, 1 step left\n"
+for_one = seconds_used() - start
 for _ in range(LINES):
-    run("singly", "undo")
-singly = seconds_used() - start - together
-assert together < singly, f"one undo took {together} s, and {LINES} took {singly} s"
-assert is_as_before("page") and is_as_before("singly")
+    singly.run("undo")
+for_many = seconds_used() - start - for_one
+assert for_one < for_many, f"one undo took {for_one} s, and {LINES} took {for_many} s"
+assert page.digests() == singly.digests() == before.digests()
 
 # The undo is killed as soon as it has written to the tiles, unless a busy machine lets it finish.
-os.utime("killed/canvas.tiles", (0, 0))
-undo = subprocess.Popen(command("killed", "undo", "--steps", LINES), stdout=subprocess.DEVNULL)
-while undo.poll() is None and os.path.getmtime("killed/canvas.tiles") == 0:
+os.utime(killed.tiles, (0, 0))
+undo = killed.start("undo", "--steps", LINES, stdout=subprocess.DEVNULL)
+while undo.poll() is None and os.path.getmtime(killed.tiles) == 0:
     pass
 undo.kill()
 assert undo.wait() in (0, -signal.SIGKILL)
-assert run("killed", "info") == run("before", "info")
-assert is_as_before("killed")
+assert killed.run("info") == before.run("info")
+assert killed.digests() == before.digests()
