@@ -6,7 +6,7 @@ import ./draw { Pen }
 import ./export
 import ./fill
 import ./geometry { Rectangle }
-import ./store
+import ./page_folder
 import ./tone { Tone }
 import ./checksum
 
@@ -177,7 +177,7 @@ fn undo(count: store.StepCount = 1) -> Bool {
 
 // Takes random steps on any layer, and then undoes them all. It compares every layer after each.
 fn compare_with_model(layout: Layout, step_count: Int, seed: u64, is_memory_short: Bool) {
-  store.create("page", layout)
+  page_folder.create("page", layout)
   memory = if is_memory_short { 30_000 } else { 1 << 20 }  // That's two tiles and one block.
   var rng = random.new(seed), earlier = List<List<Grid>>()
   var model = List.filled(layout.layers, Grid.blank(layout))
@@ -207,7 +207,7 @@ fn compare_with_model(layout: Layout, step_count: Int, seed: u64, is_memory_shor
 }
 
 test "a saved tile with ink beyond the page's edge is reported as damaged" {
-  store.create("page", Layout { width: 10, height: 10, layers: 1 })
+  page_folder.create("page", Layout { width: 10, height: 10, layers: 1 })
   spot = Spot { layer: 1, column: 0, row: 0 }
   (x, y) = each((10, 0), (0, 10))
   var ink = Bitmap.empty()
@@ -271,7 +271,7 @@ test "fills with lines and tones on three layers agree with plain grids" (
 ) {
   set_time_limit(120s)
   layout = Layout { width: 530, height: 270, layers: 3 }
-  store.create("page", layout)
+  page_folder.create("page", layout)
   memory = if is_memory_short { 30_000 } else { 1 << 20 }
   var rng = random.new(seed), earlier = List<List<Grid>>()
   var model = List.filled(layout.layers, Grid.blank(layout))

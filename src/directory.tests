@@ -1,4 +1,5 @@
 import system { FakeDisk }
+import ./page_folder
 import ./store { Store }
 
 with Fs, Disk, FileInfo, FileControl = FakeDisk.new()
@@ -15,7 +16,7 @@ fn Save.coded(self) -> Coded {
 }
 
 test "a page of any size keeps its tiles apart" (layout: Layout, saves: List<Save>) {
-  store.create("page", layout)
+  page_folder.create("page", layout)
   var space = Space.new(:store(Store.open_to_edit("page")), 1 << 20), model = Map<Spot, Coded>()
   for each_save in saves {
     spot = Spot {

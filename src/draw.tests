@@ -2,7 +2,7 @@ import system { FakeDisk }
 import ./directory { Census }
 import ./export
 import ./geometry { Layout }
-import ./store
+import ./page_folder
 
 with Fs, Disk, FileInfo, FileControl = FakeDisk.new()
 
@@ -10,7 +10,7 @@ const ink = Pen { layer: 1, color: :ink }
 const eraser = Pen { layer: 1, color: :paper }
 
 fn new_page() {
-  store.create("page", Layout { width: 600, height: 300, layers: 1 })
+  page_folder.create("page", Layout { width: 600, height: 300, layers: 1 })
 }
 
 // The caches hold one tile and one block.
@@ -94,7 +94,11 @@ test "a grid is drawn if it just fits, however its lines end" (
   rows = file.lines[..height].map(each_line => each_line.pixels())
   width = rows.map(row => row.size).max() else panic("there is a row")
   corner = each(Point { x: 0, y: 0 }, Point { x, y })
-  store.create("page", Layout { width: corner.x + width, height: corner.y + height, layers: 1 })
+  page_folder.create("page", Layout {
+    width: corner.x + width,
+    height: corner.y + height,
+    layers: 1,
+  })
 
   expect draw_grid(file.text(), corner) == file.text().count("#")
   expect exported(Rectangle { x: corner.x, y: corner.y, width, height })
@@ -107,7 +111,7 @@ test "a stray character in a grid is refused, and its line is named" (
   before: GridFile,
   after: GridLine,
 ) {
-  store.create("page", Layout { width: 100_000, height: 100_000, layers: 1 })
+  page_folder.create("page", Layout { width: 100_000, height: 100_000, layers: 1 })
   stray = each("x", " ", "\r#", "\r\r", ".\u{feff}")
   text = "{before.text()}{stray}{after.pixels()}\n#"
   var named_line = 0

@@ -1,13 +1,13 @@
 import system { FakeDisk }
 import ./draw { Pen }
 import ./geometry { Layout }
-import ./store
+import ./page_folder
 
 with Fs, Disk, FileInfo, FileControl = FakeDisk.new()
 
 // The ink covers the last tile of the first row, and part of the tiles around it.
 fn exported(area: Rectangle, format: Format) -> List<u8> {
-  store.create("page", Layout { width: 400, height: 300, layers: 1 })
+  page_folder.create("page", Layout { width: 400, height: 300, layers: 1 })
   inked = Rectangle { x: 250, y: 0, width: 150, height: 257 }
   _ = canvas.change("page", 0, (edit page) => {
     draw.rectangle(edit page, Pen { layer: 1, color: :ink }, inked)

@@ -1,6 +1,6 @@
 import system { FakeDisk }
 import ./geometry { Color, Rectangle }
-import ./store
+import ./page_folder
 import ./draw
 
 with Fs, Disk, FileInfo, FileControl = FakeDisk.new()
@@ -10,7 +10,7 @@ const ink = draw.Pen { layer: 1, color: :ink }
 fn fill_from(start: Point, memory: Size) -> Int { run("page", memory, Bucket { pen: ink }, start) }
 
 test "a fill follows a corridor that winds in and out of the same tiles" {
-  store.create("page", Layout { width: 520, height: 41, layers: 1 })
+  page_folder.create("page", Layout { width: 520, height: 41, layers: 1 })
   walls = canvas.change("page", 1 << 20, (edit page) => {
     for wall in 0..20 {
       area = Rectangle { x: wall % 2, y: 2 * wall + 1, width: 519, height: 1 }
@@ -22,7 +22,7 @@ test "a fill follows a corridor that winds in and out of the same tiles" {
 }
 
 test "a fill doesn't leak where four tiles meet" {
-  store.create("page", Layout { width: 512, height: 512, layers: 1 })
+  page_folder.create("page", Layout { width: 512, height: 512, layers: 1 })
   _ = canvas.change("page", 0, (edit page) => {
     draw.rectangle(edit page, ink, Rectangle { x: 256, y: 0, width: 256, height: 256 })
     draw.rectangle(edit page, ink, Rectangle { x: 0, y: 256, width: 256, height: 256 })
@@ -32,7 +32,7 @@ test "a fill doesn't leak where four tiles meet" {
 }
 
 test "a fill comes back from a blank tile to the other side of a wall" {
-  store.create("page", Layout { width: 300, height: 9, layers: 1 })
+  page_folder.create("page", Layout { width: 300, height: 9, layers: 1 })
   _ = canvas.change("page", 0, (edit page) => {
     draw.rectangle(edit page, ink, Rectangle { x: 0, y: 4, width: 256, height: 1 })
   })
@@ -42,7 +42,7 @@ test "a fill comes back from a blank tile to the other side of a wall" {
 
 // The fill goes round the island both ways and meets itself, in plain tiles and in drawn ones.
 test "a fill around an island ends, even if it changes nothing" {
-  store.create("page", Layout { width: 1300, height: 1300, layers: 2 })
+  page_folder.create("page", Layout { width: 1300, height: 1300, layers: 2 })
   _ = canvas.change("page", 0, (edit page) => {
     draw.rectangle(edit page, ink, Rectangle { x: 500, y: 500, width: 300, height: 300 })
   })

@@ -13,8 +13,11 @@ import ./fill
 import ./geometry { Coordinate, Layer, Layout, Length, Outside, Point, Rectangle }
 import ./grid_file { BadGrid }
 import ./layer_list { LayerList }
+import ./matching { Mismatch }
+import ./page_folder { FolderProblem }
+import ./restores { Overwritten, Replaced }
 import ./scratch { Scratch }
-import ./store { FolderProblem, Mismatch, Overwritten, Replaced, StepCount, Store }
+import ./store { StepCount, Store }
 import ./tone { BadTone, Tone }
 import ./work_list { WorkList }
 
@@ -81,7 +84,7 @@ type TooFewSteps { steps: Size }
 // No command has a way to change a page's files that goes around the store's claims.
 claim never uses files except [
   files.read,
-  store.create,
+  page_folder.create,
   store.try_to_recover,
   Store.open_to_edit,
   Store.open_to_read,
@@ -127,7 +130,7 @@ fn run(folder: Path, memory: Size, command: Command) {
 
   match command {
     :new(width, height, options) =>
-      store.create(folder, Layout { width, height, layers: options.layers })
+      page_folder.create(folder, Layout { width, height, layers: options.layers })
     :draw(shape) => print_change(draw_shape(folder, memory, shape))
     :fill(x, y, options) => print_change(fill.run(folder, memory, options.bucket(), Point { x, y }))
     :undo(options) => {

@@ -1,5 +1,6 @@
 import system { FakeDisk }
 import ./geometry { Layout }
+import ./page_folder
 import ./store { Store }
 
 with Fs, Disk, FileInfo, FileControl = FakeDisk.new()
@@ -8,7 +9,7 @@ with Fs, Disk, FileInfo, FileControl = FakeDisk.new()
 fn open_space() -> Space { Space.new(:store(Store.open_to_edit("page")), 9000) }
 
 fn new_space() -> Space {
-  store.create("page", Layout { width: 1, height: 1, layers: 1 })
+  page_folder.create("page", Layout { width: 1, height: 1, layers: 1 })
   open_space()
 }
 

@@ -2,8 +2,9 @@
 import io
 import ./checksum { Damaged }
 import ./geometry { Layout }
+import ./restores { Overwritten }
 import ./scratch { Scratch }
-import ./store { Block, Overwritten, Store, contents_size }
+import ./store { Block, Store, contents_size }
 
 // Where the blocks are kept.
 pub type Backing = store(Store) | scratch(Scratch)

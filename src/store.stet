@@ -4,8 +4,6 @@
 // and the head says so. A step is finished by one more write to the head. Whoever opens the store
 // and finds an unfinished step reverses it, and undo just declares the last steps, however many, to
 // be one unfinished step.
-//
-// The file's label says which drawing it holds, so it's never used with the head of another.
 import io
 import ./checksum { Damaged }
 import ./difference { Difference, block_size }
@@ -13,6 +11,9 @@ import ./geometry { Layout }
 import ./head { Head, Mark, Stamp, State, unstamped }
 import ./history { History, Record }
 import ./label
+import ./matching
+import ./page_folder { Files }
+import ./restores { Fingerprint, is_in_place }
 import ./turns
 
 pub const contents_size = block_size - checksum.size
@@ -28,75 +29,6 @@ pub type Store {
   tiles: io.File,
   block_count: Size,        // This includes the blocks that the unfinished step has added.
   opened_as: Fingerprint?,  // Only a reader has one, since a change writes to the tiles itself.
-}
-
-// What changes when the tiles are written over. A copy may keep their time, and a page of the first
-// release has no label, so it takes both.
-data Fingerprint { stat: io.Stat, stamp: Stamp? }
-
-// The folder has no page in it, or already has one.
-pub type FolderProblem = no_page | has_page
-
-// The head and the tiles are from different moments or pages. If no label was found where the head
-// has it, damage could be the cause too.
-pub data Mismatch { head: Text, tiles: Text, has_label: Bool }
-
-pub Mismatch is Shown {
-  fn text(self) -> LogLine {
-    tiles = quoted_line(@tiles)
-    if @has_label { return "{@head} and {tiles} don't belong together" }
-    "{@head} and {tiles} don't belong together, or {tiles} is damaged"
-  }
-}
-
-// One of the page's files lost its name, as in a restore, while we waited for the lock.
-pub data Replaced { file: Text }
-
-pub Replaced is Shown {
-  fn text(self) -> LogLine {
-    "{@file} was replaced or removed while this command was waiting"
-  }
-}
-
-// Something that ignores the lock, such as a restore, wrote to the tiles while we were reading
-// them.
-pub data Overwritten { file: Text }
-
-pub Overwritten is Shown {
-  fn text(self) -> LogLine { "{@file} was written over while this command was reading it" }
-}
-
-// They are all opened before the wait for the lock, so a restore of any of them can be noticed.
-data Files { head: io.File, history: io.File, tiles: io.File, is_read_only: Bool }
-
-fn head_path(folder: Path) -> Path { "{folder}/canvas.head" }
-
-fn history_path(folder: Path) -> Path { "{folder}/canvas.history" }
-
-fn tiles_path(folder: Path) -> Path { "{folder}/canvas.tiles" }
-
-// Whether any of a page is there. A `create` that was killed may leave empty files, or a label.
-fn has_page(folder: Path) -> Bool {
-  if io.exists(head_path(folder)) or size_of(history_path(folder)) > 0 { return true }
-
-  size = size_of(tiles_path(folder))
-  if size != block_size { return size > 0 }
-  label.read(io.open(tiles_path(folder)), 0) == label.missing
-}
-
-fn size_of(path: Path) -> Int { io.stat(path)?.size else 0 }
-
-pub fn create(folder: Path, layout: Layout) {
-  io.make_folders(folder)
-  _lock = io.lock("{folder}/")  // Else two runs could each make one of the head and the label.
-  if has_page(folder) { fail FolderProblem.has_page }
-
-  stamp = head.new_stamp()
-  _ = io.open_to_write(history_path(folder))
-  io.save(tiles_path(folder), label.encode(stamp, stamp))
-  head.create(head_path(folder), layout, stamp) catch io.Error { reason: :exists, .. } {
-    fail FolderProblem.has_page
-  }
 }
 
 // Whether the head's copies and the open store agree that no step is under way.
@@ -204,20 +136,10 @@ fn Store.recover(folder: Path, take files: Files) -> Store {
   // If an undo is going back to a mark of the first release, only the history knows where the label
   // is.
   label_start = newest_start.label_start()
-  _ = check_label(store.head, store.tiles, label_start)
+  _ = matching.check_label(store.head, store.tiles, label_start)
   store.head.confirm()
   store.go_back_to(state.finished, label_start)
   store
-}
-
-fn Files.open(folder: Path, is_read_only: Bool) -> Files {
-  if not has_page(folder) { fail FolderProblem.no_page }
-  Files {
-    head: open_file(head_path(folder), is_read_only),
-    history: open_file(history_path(folder), is_read_only),
-    tiles: open_file(tiles_path(folder), is_read_only),
-    is_read_only,
-  }
 }
 
 // The head's file has been locked.
@@ -243,64 +165,16 @@ fn Store.open(folder: Path, take files: Files) -> Store {
   claim never uses io.File.read_exact except [Head.read, label.read]
   claim never uses files except [files.read]
 
-  check_in_place(files.head, head_path(folder))
-  check_in_place(files.history, history_path(folder))
-  check_in_place(files.tiles, tiles_path(folder))
+  files.check_in_place(folder)
 
   stat = files.tiles.stat()  // This comes before any read, so that no later write is missed.
   head = Head.read(take files.head)
   history = History.of(take files.history)
   tiles = take files.tiles
-  found = check_together(head, tiles)
+  found = matching.check_tiles(head, tiles)
   opened_as = if files.is_read_only { Fingerprint { stat, stamp: found.newer } } else { none }
   block_count = head.state.finished.block_count
   Store { head, history, tiles, block_count, opened_as }
-}
-
-spec fn is_in_place(name: Str) -> Bool {
-  any io.File.stat(file) returned held {
-    file.name == name and any io.stat(_) returned some(found) {
-      found.device == held.device and found.inode == held.inode
-    }
-  }
-}
-
-fn check_in_place(file: io.File, path: Path) {
-  is_same = io.stat(path) is some(found) and found.is_same_file(file.stat())
-  if not is_same { fail Replaced { file: file.name } }
-}
-
-// Returns the tiles' label, and fails unless they are the ones that the head describes.
-fn check_together(head: Head, tiles: io.File) -> label.Label {
-  state = head.state
-  found = check_label(head, tiles, state.finished.label_start())
-  size = tiles.size()
-  if size < state.finished.tiles_end() { fail Damaged { file: tiles.name } }
-  if state.has_unfinished_step() { return found }
-
-  if state.finished.stamp == unstamped {
-    // With no stamp to go by, only blocks that the head doesn't know of show a later step.
-    if size > state.finished.tiles_end() { fail mismatch(head, tiles, found) }
-  } else if not found.is_whole() {
-    fail Damaged { file: tiles.name }
-  }
-
-  found
-}
-
-// Returns the label that is here, and fails unless it suits the head.
-fn check_label(head: Head, tiles: io.File, label_start: Int) -> label.Label {
-  found = label.read(tiles, label_start)
-  if not found.suits(head.state) { fail mismatch(head, tiles, found) }
-  found
-}
-
-fn mismatch(head: Head, tiles: io.File, found: label.Label) -> Mismatch {
-  Mismatch { head: head.name(), tiles: tiles.name, has_label: found != label.missing }
-}
-
-fn open_file(path: Path, is_read_only: Bool) -> io.File {
-  if is_read_only { io.open(path) } else { io.open_to_write(path, create: false) }
 }
 
 pub fn Store.layout(self) -> Layout { @head.state.layout }
@@ -350,15 +224,9 @@ fn Store.read_sealed(self, number: Size) -> List<u8> {
   }
 
   sealed = @tiles.read_exact(@start_of(number), block_size)
-  if @opened_as is some(first) and @fingerprint() != first {
-    fail Overwritten { file: @tiles.name }
-  }
+  if @opened_as is some(first) { first.check(@tiles, @head.state.finished.label_start()) }
 
   sealed else fail @damage()
-}
-
-fn Store.fingerprint(self) -> Fingerprint {
-  Fingerprint { stat: @tiles.stat(), stamp: label.peek(@tiles, @head.state.finished.label_start()) }
 }
 
 // Writes the blocks as part of the current step, which begins here if there is none. Each is listed
