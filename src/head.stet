@@ -6,13 +6,11 @@ import bytes { Bytes }
 import io
 import ./checksum { Damaged }
 import ./difference { block_size }
+import ./first_release { blocks_before_label, label_blocks, unstamped }
 import ./geometry { Layout }
 
 // A random number that names one drawing of one page. A new page gets one, and so does each step.
 pub type Stamp = u64
-
-// What the first release wrote has no stamp.
-pub const unstamped: Stamp = 0
 
 pub fn new_stamp() -> Stamp {
   claim result != unstamped
@@ -55,11 +53,19 @@ type CopyNumber = Int where 0 <= it <= 1
 
 pub fn State.has_unfinished_step(self) -> Bool { @history_end > @finished.history_size }
 
-// A page of the first release gets its label from its next step, after the blocks that it has then.
-pub fn Mark.blocks_before_label(self) -> Size { @label_place else @block_count }
+// The mark that the unfinished step will leave, if it ends with this many blocks.
+pub fn State.next_mark(self, block_count: Size) -> Mark {
+  Mark {
+    steps: @finished.steps + 1,
+    history_size: @history_end,
+    block_count,
+    stamp: @newest_stamp,
+    label_place: blocks_before_label(@finished),
+  }
+}
 
 // These are positions in the tiles file, in bytes.
-pub fn Mark.label_start(self) -> Int { @blocks_before_label() * block_size }
+pub fn Mark.label_start(self) -> Int { blocks_before_label(self) * block_size }
 
 pub fn Mark.block_start(self, number: Size) -> Int {
   // No block shares its place with the label or with another, and the first release's don't move.
@@ -67,7 +73,7 @@ pub fn Mark.block_start(self, number: Size) -> Int {
   claim result / block_size - Int(result > @label_start()) == number
   claim if @label_place is none and number < @block_count { result == number * block_size }
 
-  (number + Int(number >= @blocks_before_label())) * block_size
+  (number + Int(number >= blocks_before_label(self))) * block_size
 }
 
 pub fn Mark.tiles_end(self) -> Int {
@@ -77,7 +83,7 @@ pub fn Mark.tiles_end(self) -> Int {
     @label_start() + block_size <= result
   }
 
-  (@block_count + Int(@label_place is not none)) * block_size
+  (@block_count + label_blocks(self)) * block_size
 }
 
 // Makes the file, which appears whole or not at all. It fails if there is one already.

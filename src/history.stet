@@ -4,7 +4,8 @@ import bytes { Bytes }
 import io
 import ./checksum { Damaged }
 import ./difference { Difference, block_size }
-import ./head { Mark, Stamp, unstamped }
+import ./first_release { unstamped }
+import ./head { Mark, Stamp }
 
 pub type Record =
   // A step's first record, with the mark that undo goes back to, and the step's own stamp.
@@ -79,10 +80,9 @@ pub fn History.step_start(self, step_end: Size, stamp: Stamp) -> Mark {
 
   var end = step_end
   loop {
-    match @read_back(edit end) {
+    match first_release.stamped(@read_back(edit end)) {
       :overwrote(_, _) => {}
       :began_stamped(mark, found) if found == stamp => return mark
-      :began(mark) if stamp == unstamped => return mark
       else => fail Damaged { file: @file.name }
     }
   }

@@ -7,7 +7,8 @@
 import io
 import ./checksum
 import ./difference { block_size }
-import ./head { Stamp, State, unstamped }
+import ./first_release { unstamped }
+import ./head { Stamp, State }
 
 const half_size = block_size / 2
 
@@ -44,7 +45,7 @@ pub fn Label.suits(self, state: State) -> Bool {
     }
   }
 
-  if self == missing { return state.finished.stamp == unstamped }
+  if self == missing { return first_release.wrote(state.finished) }
   half_suits(@newer, state) and half_suits(@older, state)
 }
 

@@ -1,7 +1,8 @@
 // Tells whether a head and a tiles file belong together, so that neither is used with another's.
 import io
 import ./checksum { Damaged }
-import ./head { Head, unstamped }
+import ./first_release
+import ./head { Head }
 import ./label { Label }
 
 // The head and the tiles are from different moments or pages. If no label was found where the head
@@ -24,9 +25,8 @@ pub fn check_tiles(head: Head, tiles: io.File) -> Label {
   if size < state.finished.tiles_end() { fail Damaged { file: tiles.name } }
   if state.has_unfinished_step() { return found }
 
-  if state.finished.stamp == unstamped {
-    // With no stamp to go by, only blocks that the head doesn't know of show a later step.
-    if size > state.finished.tiles_end() { fail mismatch(head, tiles, found) }
+  if first_release.wrote(state.finished) {
+    if first_release.has_later_step(state.finished, size) { fail mismatch(head, tiles, found) }
   } else if not found.is_whole() {
     fail Damaged { file: tiles.name }
   }

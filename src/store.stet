@@ -9,8 +9,9 @@ part store/opening, store/writing, store/reversing
 import io
 import ./checksum { Damaged }
 import ./difference { Difference, block_size }
+import ./first_release { unstamped }
 import ./geometry { Layout }
-import ./head { Head, Mark, Stamp, State, unstamped }
+import ./head { Head, Mark, Stamp, State }
 import ./history { History, Record }
 import ./label
 import ./matching

@@ -49,8 +49,7 @@ fn Store.recover(folder: Path, take files: Files) -> Store {
     fail Damaged { file: store.history.file.name }
   }
 
-  // If an undo is going back to a mark of the first release, only the history knows where the label
-  // is.
+  // The head's mark may be from before the page had a label (first_release.stet).
   label_start = newest_start.label_start()
   _ = matching.check_label(store.head, store.tiles, label_start)
   store.head.confirm()
@@ -142,13 +141,12 @@ fn Store.go_back_to(edit self, mark: Mark, label_start: Int) {
 
   @head.save(State { ..@head.state, finished: mark })
 
-  // If a page of the first release has no label yet, adding one could need free space.
-  if label.read(@tiles, label_start) != label.missing {
+  if not first_release.is_unlabeled(@tiles, label_start) {
     @relabel(label_start, @head.state.newest_stamp, mark.stamp)
   }
 
   @restore_tiles(@head.state.history_end, mark)
-  if mark.stamp != unstamped { @relabel(mark.label_start(), mark.stamp, mark.stamp) }
+  if not first_release.wrote(mark) { @relabel(mark.label_start(), mark.stamp, mark.stamp) }
   @block_count = mark.block_count
   @head.save(State { ..@head.state, history_end: mark.history_size, newest_stamp: mark.stamp })
   @history.cut(mark.history_size)

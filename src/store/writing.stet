@@ -141,13 +141,5 @@ pub fn Store.finish_step(edit self) {
   if not state.has_unfinished_step() { return }
 
   @relabel(state.finished.label_start(), state.newest_stamp, state.newest_stamp)
-  finished = Mark {
-    steps: state.finished.steps + 1,
-    history_size: state.history_end,
-    block_count: @block_count,
-    stamp: state.newest_stamp,
-    label_place: state.finished.blocks_before_label(),
-  }
-
-  @head.save(State { ..state, finished })
+  @head.save(State { ..state, finished: state.next_mark(@block_count) })
 }
