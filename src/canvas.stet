@@ -1,12 +1,13 @@
 // An open page. It keeps a fixed number of tiles decoded in memory, and codes them as they leave.
 import io
 import ./bitmap { Bitmap }
+import ./block { contents_size }
 import ./directory { Census }
 import ./geometry { Color, Layer, Layout, Point, Spot }
 import ./picture { Picture, Pixel }
 import ./scratch { Scratch }
 import ./space { Backing, Space }
-import ./store { Store, contents_size }
+import ./store { Store }
 import ./tile { Tile, fits }
 
 pub type Canvas {

@@ -5,7 +5,8 @@
 // that was only partly written. That is what lets recovery use the same differences as undo.
 must only panic explicitly
 
-pub const block_size = 4096
+import ./block { block_size }
+
 const piece_size = 32
 const piece_count = block_size / piece_size
 

@@ -4,8 +4,8 @@
 // state, in separate blocks, and one is always whole on disk while the other is being written.
 import bytes { Bytes }
 import io
+import ./block { block_size }
 import ./checksum { Damaged }
-import ./difference { block_size }
 import ./first_release { blocks_before_label, label_blocks, unstamped }
 import ./geometry { Layout }
 

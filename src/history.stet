@@ -2,8 +2,9 @@
 // record is followed by its length, and then by a checksum of both.
 import bytes { Bytes }
 import io
+import ./block { block_size }
 import ./checksum { Damaged }
-import ./difference { Difference, block_size }
+import ./difference { Difference }
 import ./first_release { unstamped }
 import ./head { Mark, Stamp }
 

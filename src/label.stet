@@ -5,8 +5,8 @@
 // or reversed, `newer` has that step's stamp, and `older` has the one before. Each write changes
 // just one half, so the other outlasts a power cut.
 import io
+import ./block { block_size }
 import ./checksum
-import ./difference { block_size }
 import ./first_release { unstamped }
 import ./head { Stamp, State }
 

@@ -1,6 +1,6 @@
 // A page is a folder of three files. This names them, makes them and opens them.
 import io
-import ./difference { block_size }
+import ./block { block_size }
 import ./geometry { Layout }
 import ./head
 import ./label

@@ -1,4 +1,5 @@
 import system { FakeDisk }
+import ./block { contents_size }
 import ./geometry { Layout }
 import ./page_folder
 import ./store { Store }
@@ -42,5 +43,5 @@ test "a slot is changed in place while its bytes fit, and is reused once it's fr
 }
 
 test "a slot's unused end is shorter than a block" {
-  for at in 1..sizes.size { expect 0 < sizes[at] - sizes[at - 1] < store.contents_size }
+  for at in 1..sizes.size { expect 0 < sizes[at] - sizes[at - 1] < contents_size }
 }

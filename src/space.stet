@@ -1,10 +1,11 @@
 // The contents of a store or a scratch file as one run of bytes, behind a cache of a fixed size.
 import io
+import ./block { Block, contents_size }
 import ./checksum { Damaged }
 import ./geometry { Layout }
 import ./restores { Overwritten }
 import ./scratch { Scratch }
-import ./store { Block, Store, contents_size }
+import ./store { Store }
 
 // Where the blocks are kept.
 pub type Backing = store(Store) | scratch(Scratch)

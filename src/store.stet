@@ -7,8 +7,9 @@
 part store/opening, store/writing, store/reversing
 
 import io
+import ./block { Block, block_size }
 import ./checksum { Damaged }
-import ./difference { Difference, block_size }
+import ./difference { Difference }
 import ./first_release { unstamped }
 import ./geometry { Layout }
 import ./head { Head, Mark, Stamp, State }
@@ -18,10 +19,6 @@ import ./matching
 import ./page_folder { Files }
 import ./restores { Fingerprint, is_in_place }
 import ./turns
-
-pub const contents_size = block_size - checksum.size
-
-pub data Block { number: Size, contents: List<u8> } where contents.size == contents_size
 
 pub type Store {
   head: Head,        // The store's lock is on this file.
@@ -46,7 +43,6 @@ pub fn Store.damage(self) -> Damaged { Damaged { file: @tiles.name } }
 
 fn Store.start_of(self, number: Size) -> Int { @head.state.finished.block_start(number) }
 
-// A block that hasn't been added yet is all zeros.
 pub fn Store.read(self, number: Size) -> Block {
   claim if succeeds { result.number == number }
 
@@ -57,12 +53,7 @@ pub fn Store.read(self, number: Size) -> Block {
     }
   }
 
-  if number >= @block_count {
-    return Block { number, contents: List.filled(contents_size, u8(0)) }
-  }
-
-  sealed = @read_sealed(number)
-  Block { number, contents: checksum.unseal(sealed, number) else fail @damage() }
+  Block.read(number, @block_count, () => @read_sealed(number)) else fail @damage()
 }
 
 fn Store.read_sealed(self, number: Size) -> List<u8> {

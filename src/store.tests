@@ -1,5 +1,6 @@
 import file_details
 import system { FakeDisk }
+import ./block { contents_size }
 import ./page_folder { FolderProblem, create }
 
 with Fs, Disk, FileInfo, FileControl = FakeDisk.new()

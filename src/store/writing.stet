@@ -95,12 +95,9 @@ fn Store.overwrite(edit self, block: Block) {
   claim if succeeds { io.File.write_at returned _ }
   claim if succeeds { @block_count == max(old @block_count, block.number + 1) }
 
-  if block.number > @block_count { panic("new blocks leave no gap") }
-  @tiles.write_at(@start_of(block.number), block.sealed())
-  @block_count = max(@block_count, block.number + 1)
+  start = @start_of(block.number)
+  @block_count = block.write(@block_count, sealed => @tiles.write_at(start, sealed))
 }
-
-fn Block.sealed(self) -> List<u8> { checksum.seal(@contents, @number) }
 
 // Writes the label, and makes the whole of the tiles file durable.
 fn Store.relabel(self, label_start: Int, newer: Stamp, older: Stamp) {
