@@ -1,15 +1,16 @@
 // The pixels that a fill has reached so far. It enters none of them twice, which is why it ends.
 import ./bitmap { Bitmap, is_in }
 import ./bucket { Bucket, Openness, both, openness_of }
-import ./canvas { Canvas }
+import ./canvas { Canvas, PageCanvas }
 import ./geometry { Layout, Spot }
 import ./picture { Picture, Pixel }
+import ./scratch { Scratch }
 import ./tile { fits }
 
 pub type Area {
   pub readonly bucket: Bucket,
   // This has ink at each pixel that was reached. There's none if the page itself shows them.
-  marks: Canvas?,
+  marks: Canvas<Scratch>?,
   pub readonly reached: ProofOnly<Picture> = proof_only(Picture.blank()),
 }
 
@@ -59,7 +60,7 @@ pub spec fn Area.explains(self, before: Picture, now: Picture) -> Bool {
 }
 
 // The same for a canvas, if the disk has been true to `page` and to the marks.
-pub spec fn Area.is_in_step(self, before: Picture, canvas: Canvas, page: Picture) -> Bool {
+pub spec fn Area.is_in_step(self, before: Picture, canvas: PageCanvas, page: Picture) -> Bool {
   @is_intact() and canvas.began_as(page) and @explains(before, canvas.picture(page))
 }
 
@@ -68,7 +69,7 @@ pub spec fn Area.is_open(self, before: Picture, pixel: Pixel) -> Bool {
   @bucket.may_enter(before, pixel) and not @reached.has(pixel)
 }
 
-pub spec fn Area.has_openness(self, canvas: Canvas, spot: Spot, openness: Openness) -> Bool {
+pub spec fn Area.has_openness(self, canvas: PageCanvas, spot: Spot, openness: Openness) -> Bool {
   every page: Picture {
     every before: Picture {
       if @is_in_step(before, canvas, page) and spot.layer == @bucket.pen.layer {
@@ -82,7 +83,7 @@ pub spec fn Area.has_openness(self, canvas: Canvas, spot: Spot, openness: Openne
   }
 }
 
-pub spec fn Area.has_open_pixels(self, canvas: Canvas, spot: Spot, open: Bitmap) -> Bool {
+pub spec fn Area.has_open_pixels(self, canvas: PageCanvas, spot: Spot, open: Bitmap) -> Bool {
   every page: Picture {
     every before: Picture {
       if @is_in_step(before, canvas, page) and spot.layer == @bucket.pen.layer {
@@ -103,8 +104,8 @@ pub spec fn Area.has_added(
   earlier: Area,
   spot: Spot,
   pixels: Bitmap,
-  was: Canvas,
-  canvas: Canvas,
+  was: PageCanvas,
+  canvas: PageCanvas,
 ) -> Bool {
   @reached.is_painted(earlier.reached, spot, pixels, :ink) and every page: Picture {
     every before: Picture {
@@ -119,7 +120,7 @@ pub spec fn Area.has_added(
 }
 
 // A fill's own paint never alters its area, since it lies only on pixels that have been reached.
-proof fn sees_through_paint(area: Area, canvas: Canvas) {
+proof fn sees_through_paint(area: Area, canvas: PageCanvas) {
   require area.suits(canvas.layout)
   claim every page: Picture {
     every before: Picture {
@@ -148,7 +149,7 @@ pub fn Area.new(take bucket: Bucket, folder: Path, layout: Layout, memory: Size)
   Area { bucket, marks: canvas.open_scratch(folder, layout, memory) }
 }
 
-pub inline fn Area.openness(edit self, edit canvas: Canvas, spot: Spot) -> Openness {
+pub inline fn Area.openness(edit self, edit canvas: PageCanvas, spot: Spot) -> Openness {
   proved require @suits(canvas.layout)
   claim @looks_like(old self) and canvas.looks_like(old canvas)
   claim if succeeds { @has_openness(canvas, spot, result) }
@@ -161,7 +162,7 @@ pub inline fn Area.openness(edit self, edit canvas: Canvas, spot: Spot) -> Openn
 }
 
 // Returns the tile's pixels that the fill may enter, and hasn't yet.
-pub fn Area.open_pixels(edit self, edit canvas: Canvas, spot: Spot) -> Bitmap {
+pub fn Area.open_pixels(edit self, edit canvas: PageCanvas, spot: Spot) -> Bitmap {
   proved require @suits(canvas.layout)
   claim @looks_like(old self) and canvas.looks_like(old canvas)
   claim if succeeds {
@@ -177,7 +178,7 @@ pub fn Area.open_pixels(edit self, edit canvas: Canvas, spot: Spot) -> Bitmap {
 }
 
 // Adds some pixels of a tile to the area, and paints them.
-pub fn Area.add(edit self, edit canvas: Canvas, spot: Spot, pixels: Bitmap) {
+pub fn Area.add(edit self, edit canvas: PageCanvas, spot: Spot, pixels: Bitmap) {
   proved require @suits(canvas.layout)
   proved require canvas.layout.has(spot) and fits(pixels, canvas.layout.extent(spot))
   claim @follows(old self) and canvas.follows(old canvas)
@@ -188,7 +189,7 @@ pub fn Area.add(edit self, edit canvas: Canvas, spot: Spot, pixels: Bitmap) {
   @bucket.paint(edit canvas, spot, pixels)
 }
 
-pub inline fn Area.add_all(edit self, edit canvas: Canvas, spot: Spot) {
+pub inline fn Area.add_all(edit self, edit canvas: PageCanvas, spot: Spot) {
   proved require @suits(canvas.layout) and canvas.layout.has(spot)
   spec whole = Bitmap.of((old canvas.layout).extent(spot).patch())
   claim @follows(old self) and canvas.follows(old canvas)

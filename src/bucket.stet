@@ -1,6 +1,6 @@
 // What a fill paints with, and what stops it.
 import ./bitmap { Bitmap, is_in }
-import ./canvas { Canvas }
+import ./canvas { PageCanvas }
 import ./draw { Pen }
 import ./geometry { Color, Layer, Spot }
 import ./picture { Picture, Pixel }
@@ -40,8 +40,8 @@ pub spec fn Bucket.was_poured(
   self,
   spot: Spot,
   pixels: Bitmap,
-  was: Canvas,
-  canvas: Canvas,
+  was: PageCanvas,
+  canvas: PageCanvas,
 ) -> Bool {
   every page: Picture {
     if canvas.began_as(page) {
@@ -82,7 +82,7 @@ pub fn Bucket.closes_its_path(self) -> Bool {
   @tone is none and (@lines.is_empty() or (@pen.color is :ink and @lines.has(@pen.layer)))
 }
 
-pub inline fn Bucket.openness(self, edit canvas: Canvas, spot: Spot) -> Openness {
+pub inline fn Bucket.openness(self, edit canvas: PageCanvas, spot: Spot) -> Openness {
   claim canvas.looks_like(old canvas)
   claim every page: Picture {
     every pixel: Pixel {
@@ -111,7 +111,7 @@ pub inline fn Bucket.openness(self, edit canvas: Canvas, spot: Spot) -> Openness
 }
 
 // Returns the tile's pixels that don't stop the fill.
-pub fn Bucket.open_pixels(self, edit canvas: Canvas, spot: Spot) -> Bitmap {
+pub fn Bucket.open_pixels(self, edit canvas: PageCanvas, spot: Spot) -> Bitmap {
   claim canvas.looks_like(old canvas)
   claim if succeeds {
     canvas.layout.has(spot) and fits(result, canvas.layout.extent(spot))
@@ -143,7 +143,7 @@ pub fn Bucket.open_pixels(self, edit canvas: Canvas, spot: Spot) -> Bitmap {
   open
 }
 
-pub fn Bucket.paint(self, edit canvas: Canvas, spot: Spot, pixels: Bitmap) {
+pub fn Bucket.paint(self, edit canvas: PageCanvas, spot: Spot, pixels: Bitmap) {
   proved require canvas.layout.has(spot) and fits(pixels, canvas.layout.extent(spot))
   claim canvas.follows(old canvas)
   claim if succeeds { @was_poured(spot, pixels, old canvas, canvas) }
@@ -152,7 +152,7 @@ pub fn Bucket.paint(self, edit canvas: Canvas, spot: Spot, pixels: Bitmap) {
   canvas.paint(spot, tone.marked(spot, pixels), @pen.color)
 }
 
-pub inline fn Bucket.paint_all(self, edit canvas: Canvas, spot: Spot) {
+pub inline fn Bucket.paint_all(self, edit canvas: PageCanvas, spot: Spot) {
   claim canvas.follows(old canvas)
   claim if succeeds {
     @was_poured(spot, Bitmap.of(canvas.layout.extent(spot).patch()), old canvas, canvas)

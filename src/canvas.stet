@@ -1,18 +1,23 @@
-// An open page. It keeps a fixed number of tiles decoded in memory, and codes them as they leave.
+// The pixels of a page, or of a scratch file that is laid out like one. A canvas keeps a fixed
+// number of tiles decoded in memory, and codes them as they leave.
 import io
+import ./backing { Backing }
 import ./bitmap { Bitmap }
 import ./block { contents_size }
 import ./directory { Census }
 import ./geometry { Color, Layer, Layout, Point, Spot }
 import ./picture { Picture, Pixel }
 import ./scratch { Scratch }
-import ./space { Backing, Space }
+import ./space { Space }
 import ./store { Store }
 import ./tile { Tile, fits }
 
-pub type Canvas {
+// The canvas of an open page. Only this kind is changed in steps.
+pub type PageCanvas = Canvas<Store>
+
+pub type Canvas<B: Backing> {
   pub readonly layout: Layout,
-  space: Space,
+  space: Space<B>,
   cache: Map<Spot, CachedTile> = Map(),
   max_tiles: Int,
   changed_pixels: Int = 0,
@@ -53,35 +58,35 @@ pub spec fn Canvas.began_as(self, page: Picture) -> Bool {
 pub spec fn Canvas.picture(self, page: Picture) -> Picture { page.with_tiles(@painted) }
 
 // Whether it's a later state of the same canvas.
-pub spec fn Canvas.follows(self, earlier: Canvas) -> Bool {
+pub spec fn Canvas.follows(self, earlier: Canvas<B>) -> Bool {
   @layout == earlier.layout
     and every page: Picture { earlier.began_as(page) or not @began_as(page) }
 }
 
 // Whether it's a later state, in which nothing more has been painted.
-pub spec fn Canvas.looks_like(self, earlier: Canvas) -> Bool {
+pub spec fn Canvas.looks_like(self, earlier: Canvas<B>) -> Bool {
   @follows(earlier) and identical(@painted, earlier.painted)
 }
 
 data CachedTile { tile: Tile, is_changed: Bool = false }
 
 // `memory` is the number of bytes that the caches may take.
-pub fn open_to_read(folder: Path, memory: Size) -> Canvas {
-  Canvas.new(:store(Store.open_to_read(folder)), memory)
+pub fn open_to_read(folder: Path, memory: Size) -> PageCanvas {
+  Canvas.new(Store.open_to_read(folder), memory)
 }
 
 // A blank canvas that is no part of the page in `folder`, and is gone once it's dropped.
-pub fn open_scratch(folder: Path, layout: Layout, memory: Size) -> Canvas {
+pub fn open_scratch(folder: Path, layout: Layout, memory: Size) -> Canvas<Scratch> {
   claim if succeeds {
     result.layout == layout
       and every pixel: Pixel { not result.picture(Picture.blank()).has(pixel) }
   }
 
-  Canvas.new(:scratch(Scratch.new(folder, layout)), memory)
+  Canvas.new(Scratch.new(folder, layout), memory)
 }
 
 // Runs `paint` as one step, which happens whole or not at all, and returns how many pixels changed.
-pub fn change<E>(folder: Path, memory: Size, paint: fn(edit Canvas) fails E) -> Int {
+pub fn change<E>(folder: Path, memory: Size, paint: fn(edit PageCanvas) fails E) -> Int {
   opened = Store.open_to_edit(folder)
   run_step(opened, memory, paint) catch failure {
     // Reversing the step gives back the room that it took on the disk. If this fails too, the next
@@ -91,16 +96,16 @@ pub fn change<E>(folder: Path, memory: Size, paint: fn(edit Canvas) fails E) -> 
   }
 }
 
-fn run_step<E>(take opened: Store, memory: Size, paint: fn(edit Canvas) fails E) -> Int {
-  claim if succeeds { Canvas.finish_step returned _ }
+fn run_step<E>(take opened: Store, memory: Size, paint: fn(edit PageCanvas) fails E) -> Int {
+  claim if succeeds { finish_step returned _ }
 
-  var canvas = Canvas.new(:store(opened), memory)
+  var canvas = Canvas.new(opened, memory)
   paint(edit canvas)
-  canvas.finish_step()
+  finish_step(edit canvas)
   canvas.changed_pixels
 }
 
-fn Canvas.finish_step(edit self) {
+fn finish_step(edit canvas: PageCanvas) {
   // Nothing is left in either cache when the step is made to last.
   claim before Store.finish_step(_) {
     Canvas.empty_cache returned _
@@ -109,12 +114,12 @@ fn Canvas.finish_step(edit self) {
 
   claim if succeeds { Store.finish_step returned _ }
 
-  @empty_cache()
-  @space.finish_step()
+  canvas.empty_cache()
+  space.finish_step(edit canvas.space)
 }
 
 // The blocks get a smaller share, since saving them takes up to twice their size again.
-fn Canvas.new(take backing: Backing, memory: Size) -> Canvas {
+fn Canvas.new(take backing: B, memory: Size) -> Canvas<B> {
   claim result.max_tiles == 1 or result.max_tiles * tile.raw_size <= memory * 5 / 8
   claim result.space.max_blocks == 1 or result.space.max_blocks * contents_size <= memory / 8
 
@@ -122,7 +127,7 @@ fn Canvas.new(take backing: Backing, memory: Size) -> Canvas {
   Canvas { layout: space.layout, space, max_tiles: max(memory * 5 / 8 / tile.raw_size, 1) }
 }
 
-pub fn Canvas.steps(self) -> Size { @space.steps() }
+pub fn steps(page: PageCanvas) -> Size { page.space.backing.steps() }
 
 // Counts the tiles as they are saved.
 pub fn Canvas.census(edit self) -> Census { directory.census(edit @space) }

@@ -2,6 +2,7 @@
 // parts of a page that were never drawn on take no room at all.
 part tree
 
+import ./backing { Backing }
 import ./geometry { Layout, Spot }
 import ./slots { Slot, SlotSize, nowhere }
 import ./space { Space }
@@ -19,13 +20,13 @@ data Entry { form: Form, slot: Slot? }
 // How many tiles have each form, and the bytes that their codes take.
 pub data Census { blank: Int = 0, solid: Int = 0, runs: Int = 0, raw: Int = 0, bytes: Int = 0 }
 
-pub fn load(edit space: Space, spot: Spot) -> Coded {
+pub fn load(edit space: Space<any Backing>, spot: Spot) -> Coded {
   address = find_entry(edit space, spot, may_grow: false) else return Coded { form: :blank }
   Entry { form, slot } = read_entry(edit space, address)
   Coded { form, bytes: if slot is some(held) { slots.load(edit space, held) } else { [] } }
 }
 
-pub fn save(edit space: Space, spot: Spot, coded: Coded) {
+pub fn save(edit space: Space<any Backing>, spot: Spot, coded: Coded) {
   // The only slot that it gives back, or saves over, is the one that this tile's entry had.
   claim before read_entry(_, at) { is_entry_of(spot, at) }
   claim before slots.free(_, freed) { last read_entry returned entry and entry.slot == freed }
@@ -54,14 +55,14 @@ spec fn is_entry_of(spot: Spot, address: Size) -> Bool {
 }
 
 // Counts the tiles of all the layers.
-pub fn census(edit space: Space) -> Census {
+pub fn census(edit space: Space<any Backing>) -> Census {
   layout = space.layout
   var counts = Census { blank: layout.layers * layout.columns() * layout.rows() }
   count_below(edit space, slots.root_address, depth(layout), edit counts)
   counts
 }
 
-fn count_below(edit space: Space, address: Size, levels: Int, edit counts: Census) {
+fn count_below(edit space: Space<any Backing>, address: Size, levels: Int, edit counts: Census) {
   if levels == 0 { return counts.add(read_entry(edit space, address)) }
 
   node = space.read_address(address)
@@ -85,7 +86,7 @@ fn Census.add(edit self, entry: Entry) {
 }
 
 // Returns the address of the tile's entry, or none if its leaf is missing and mayn't be made.
-fn find_entry(edit space: Space, spot: Spot, may_grow: Bool) -> Size? {
+fn find_entry(edit space: Space<any Backing>, spot: Spot, may_grow: Bool) -> Size? {
   // It follows the tile's own path, through whichever tree the space has by the time it returns.
   claim every tree: Tree {
     if succeeds and result is some(address) and tree.was_walked() {
@@ -110,7 +111,7 @@ fn find_entry(edit space: Space, spot: Spot, may_grow: Bool) -> Size? {
 
 // Returns the node that the link at this address leads to, or none if it's missing and mayn't be
 // made.
-fn follow_link(edit space: Space, link: Size, may_grow: Bool) -> Size? {
+fn follow_link(edit space: Space<any Backing>, link: Size, may_grow: Bool) -> Size? {
   // A node is only made where there was none, and gets a slot of its own.
   claim before slots.save(_, bytes, previous) {
     bytes == empty_node and previous is none and Space.read_address(_, link) returned 0
@@ -165,6 +166,6 @@ fn unpack(word: u64) -> Entry? {
   }
 }
 
-fn read_entry(edit space: Space, address: Size) -> Entry {
+fn read_entry(edit space: Space<any Backing>, address: Size) -> Entry {
   unpack(space.read_word(address)) else fail space.damage()
 }

@@ -17,7 +17,7 @@ fn Save.coded(self) -> Coded {
 
 test "a page of any size keeps its tiles apart" (layout: Layout, saves: List<Save>) {
   page_folder.create("page", layout)
-  var space = Space.new(:store(Store.open_to_edit("page")), 1 << 20), model = Map<Spot, Coded>()
+  var space = Space.new(Store.open_to_edit("page"), 1 << 20), model = Map<Spot, Coded>()
   for each_save in saves {
     spot = Spot {
       layer: each_save.layer.among(layout.layers) + 1,

@@ -1,13 +1,13 @@
 // Paints shapes on one layer.
 import io
 import ./bitmap { Bitmap }
-import ./canvas { Canvas }
+import ./canvas { PageCanvas }
 import ./geometry { Color, Coordinate, Layer, Outside, Patch, Point, Rectangle, Spot, tile_side }
 import ./grid_file
 
 pub data Pen { layer: Layer, color: Color }
 
-pub fn rectangle(edit canvas: Canvas, pen: Pen, area: Rectangle) {
+pub fn rectangle(edit canvas: PageCanvas, pen: Pen, area: Rectangle) {
   canvas.layout.check_rectangle(pen.layer, area)
   right = area.x + area.width
   bottom = area.y + area.height
@@ -31,7 +31,7 @@ pub fn rectangle(edit canvas: Canvas, pen: Pen, area: Rectangle) {
 }
 
 // Draws a line that is one pixel wide. It has the same pixels whichever end it starts from.
-pub fn line(edit canvas: Canvas, pen: Pen, one_end: Point, other_end: Point) {
+pub fn line(edit canvas: PageCanvas, pen: Pen, one_end: Point, other_end: Point) {
   canvas.layout.check_point(pen.layer, one_end)
   canvas.layout.check_point(pen.layer, other_end)
   is_in_order = (one_end.y, one_end.x) <= (other_end.y, other_end.x)
@@ -54,7 +54,7 @@ fn along(from: Coordinate, to: Coordinate, step: Coordinate, steps: Coordinate) 
 }
 
 // Paints each # of a grid like those that are exported. A . leaves its pixel as it is.
-pub fn grid(edit canvas: Canvas, pen: Pen, corner: Point, file: io.File) {
+pub fn grid(edit canvas: PageCanvas, pen: Pen, corner: Point, file: io.File) {
   layout = canvas.layout
   layout.check_point(pen.layer, corner)
   _ = grid_file.each_piece(file, piece => {
@@ -67,7 +67,7 @@ pub fn grid(edit canvas: Canvas, pen: Pen, corner: Point, file: io.File) {
   })
 }
 
-fn grid_row(edit canvas: Canvas, pen: Pen, start: Point, row: [u8]) {
+fn grid_row(edit canvas: PageCanvas, pen: Pen, start: Point, row: [u8]) {
   proved require pen.layer <= canvas.layout.layers
   proved require start.x + row.size <= canvas.layout.width and start.y < canvas.layout.height
   claim canvas.layout == old canvas.layout

@@ -37,7 +37,7 @@ test "tiles change form as the ink changes" {
 test "painting that changes nothing isn't a step" {
   new_page()
   expect paint(eraser, Rectangle { x: 5, y: 0, width: 595, height: 300 }) == 0
-  expect canvas.open_to_read("page", 0).steps() == 0
+  expect canvas.steps(canvas.open_to_read("page", 0)) == 0
 }
 
 test "the longest line reaches its ends without overflow" {

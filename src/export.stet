@@ -1,7 +1,7 @@
 // Writes a region as a grid of pixels, a row at a time, with ink wherever any of the layers has it.
 import io
 import ./bitmap { bits_between }
-import ./canvas { Canvas }
+import ./canvas { PageCanvas }
 import ./geometry { Layer, Point, Rectangle }
 
 pub type Format =
@@ -23,7 +23,7 @@ fn text_of(pixels: Int) -> [u8; 8] {
 }
 
 pub fn write(
-  edit canvas: Canvas,
+  edit canvas: PageCanvas,
   layers: [Layer],
   area: Rectangle,
   format: Format,
@@ -56,7 +56,7 @@ pub fn write(
 }
 
 // Returns up to 64 pixels of a row, with the one at `start` in the lowest bit.
-fn read_pixels(edit canvas: Canvas, layer: Layer, start: Point, count: Int) -> u64 {
+fn read_pixels(edit canvas: PageCanvas, layer: Layer, start: Point, count: Int) -> u64 {
   shift = start.x % 64
   var pixels = canvas.word_at(layer, start) >> shift
   if shift + count > 64 {

@@ -6,7 +6,7 @@ import ./area { Area, memory_share }
 import ./bitmap { Bitmap, is_in }
 import ./border { Border, Side }
 import ./bucket { Bucket }
-import ./canvas { Canvas }
+import ./canvas { PageCanvas }
 import ./flood
 import ./geometry { Layout, Point, Spot, TileIndex, tile_side }
 import ./picture { Picture, Pixel }
@@ -60,7 +60,7 @@ pub fn run(folder: Path, memory: Size, bucket: Bucket, start: Point) -> Int {
 
 // Paints the pixels that can be reached from `start` by steps up, down, left and right, without
 // meeting one that stops the area's bucket.
-fn fill(edit canvas: Canvas, edit area: Area, start: Point, edit work: WorkList) {
+fn fill(edit canvas: PageCanvas, edit area: Area, start: Point, edit work: WorkList) {
   proved require work.pending().is_empty() and area.is_new(canvas.layout)
 
   // Of all the pixels on all the layers, just the connected ones that the tone marks are painted.
@@ -84,7 +84,7 @@ fn fill(edit canvas: Canvas, edit area: Area, start: Point, edit work: WorkList)
   proof has_ended(old stage(canvas, area, work), start, stage(canvas, area, work))
 }
 
-fn begin(edit canvas: Canvas, edit area: Area, start: Point, edit work: WorkList) {
+fn begin(edit canvas: PageCanvas, edit area: Area, start: Point, edit work: WorkList) {
   proved require work.pending().is_empty() and area.is_new(canvas.layout)
   claim if succeeds {
     stage(canvas, area, work).is_filling(old stage(canvas, area, work), start)
@@ -101,7 +101,7 @@ fn begin(edit canvas: Canvas, edit area: Area, start: Point, edit work: WorkList
 }
 
 // Carries the fill over one crossing from the work list. Returns false if there was none.
-fn take_crossing(edit canvas: Canvas, edit area: Area, edit work: WorkList) -> Bool {
+fn take_crossing(edit canvas: PageCanvas, edit area: Area, edit work: WorkList) -> Bool {
   proved require area.suits(canvas.layout)
   claim if succeeds {
     stage(canvas, area, work).keeps_filling(old stage(canvas, area, work))
@@ -142,7 +142,7 @@ fn take_crossing(edit canvas: Canvas, edit area: Area, edit work: WorkList) -> B
 }
 
 // Fills within one tile, and returns the pixels that it reached along each side.
-fn fill_tile(edit canvas: Canvas, edit area: Area, spot: Spot, seeds: Bitmap) -> [Border; 4] {
+fn fill_tile(edit canvas: PageCanvas, edit area: Area, spot: Spot, seeds: Bitmap) -> [Border; 4] {
   proved require area.suits(canvas.layout)
   claim if succeeds {
     visit = Visit { spot, seeds, painted: result }
@@ -162,7 +162,7 @@ fn fill_tile(edit canvas: Canvas, edit area: Area, spot: Spot, seeds: Bitmap) ->
 }
 
 // The same for a tile that is all open, where any seed would reach every pixel.
-inline fn fill_plain_tile(edit canvas: Canvas, edit area: Area, spot: Spot) -> [Border; 4] {
+inline fn fill_plain_tile(edit canvas: PageCanvas, edit area: Area, spot: Spot) -> [Border; 4] {
   proved require area.suits(canvas.layout)
   claim canvas.follows(old canvas) and area.follows(old area)
   claim if succeeds {

@@ -110,7 +110,50 @@ spec fn Ledger.after_allocating(self, class: Class) -> Ledger {
   Ledger { ..self, used, classes: @classes.with_entry(at, class) }
 }
 
+// Whether it differs from `earlier` in just the words that give back `previous` and take a new
+// slot.
+spec fn Ledger.has_new_slot(self, earlier: Ledger, size: SlotSize, previous: Slot?) -> Bool {
+  list = head_of(class_of(size))
+  reused = earlier.link(list)
+  used = earlier.used + sizes[class_of(size)]
+  is_freed = if previous is some(slot) {
+    @word(slot.address) == earlier.link(head_of(class_of(slot.size)))
+      and @word(head_of(class_of(slot.size))) == slot.address
+  } else {
+    true
+  }
+
+  is_taken = if reused != nowhere {
+    earlier.word(reused) == earlier.link(reused)
+      and @word(list) == earlier.link(reused)
+      and @holds(Slot { address: reused, size })
+  } else if Size.of(header_size + earlier.used) is some(address) and Size.of(used) is not none {
+    @used == used and @holds(Slot { address, size })
+  } else {
+    true
+  }
+
+  is_freed and is_taken and every at: Size {
+    @word(at) is none
+      or @word(at) == earlier.word(at)
+      or at == (if reused != nowhere { list } else { used_address })
+      or (previous is some(slot) and (at == slot.address or at == head_of(class_of(slot.size))))
+  }
+}
+
 spec fn Ledger.after_saving(self, size: SlotSize, previous: Slot?) -> Ledger {
+  opaque
+
+  claim if @may_release(previous) {
+    result.is_sound()
+      and result.keeps_slots_of(self, previous)
+      and if previous is some(slot) and class_of(slot.size) == class_of(size) {
+        identical(result, self)
+      } else {
+        result.has_new_slot(self, size, previous)
+      }
+  }
+
   slot = previous else return @after_allocating(class_of(size))
   if class_of(slot.size) == class_of(size) {
     self

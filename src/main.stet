@@ -5,7 +5,7 @@ import cli
 import io
 import system
 import ./bucket { Bucket }
-import ./canvas { Canvas }
+import ./canvas { PageCanvas }
 import ./checksum { Damaged }
 import ./draw { Pen }
 import ./export
@@ -173,11 +173,11 @@ fn counted(count: Int, noun: Str) -> Text {
   if count == 1 { "1 {noun}" } else { "{count} {noun}s" }
 }
 
-fn print_info(take page: Canvas) {
+fn print_info(take page: PageCanvas) {
   tiles = page.census()
   Console.print("size: {page.layout.width} x {page.layout.height}")
   Console.print("layers: {page.layout.layers}")
-  Console.print("steps: {page.steps()}")
+  Console.print("steps: {canvas.steps(page)}")
   Console.print(
     "tiles: {tiles.blank} blank, {tiles.solid} solid, {tiles.runs} run-length, {tiles.raw} raw"
   )

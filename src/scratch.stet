@@ -1,5 +1,6 @@
 // Files for what a command has to remember while it runs, when that may not fit in memory.
 import io
+import ./backing { Backing }
 import ./block { Block, block_size }
 import ./checksum { Damaged }
 import ./geometry { Layout }
@@ -12,7 +13,7 @@ pub fn nameless_file(folder: Path) -> io.File {
   file
 }
 
-// The blocks of a page that is thrown away, so unlike a store it has no history and never syncs.
+// The blocks of a canvas that is thrown away, so unlike a store it has no history and never syncs.
 pub type Scratch { pub readonly layout: Layout, file: io.File, block_count: Size = 0 }
 
 pub fn Scratch.new(folder: Path, layout: Layout) -> Scratch {
@@ -21,7 +22,12 @@ pub fn Scratch.new(folder: Path, layout: Layout) -> Scratch {
   Scratch { layout, file: nameless_file(folder) }
 }
 
-pub fn Scratch.damage(self) -> Damaged { Damaged { file: @file.name } }
+pub Scratch is Backing {
+  fn layout(self) -> Layout { @layout }
+  fn damage(self) -> Damaged { Damaged { file: @file.name } }
+  fn read_block(self, number: Size) -> Block { @read(number) }
+  fn write_blocks(edit self, blocks: [Block]) { @write(blocks) }
+}
 
 pub fn Scratch.read(self, number: Size) -> Block {
   Block.read(number, @block_count, () => @read_sealed(number)) else fail @damage()

@@ -6,6 +6,7 @@
 // tiles.
 part ledger
 
+import ./backing { Backing }
 import ./space { Space }
 
 pub const max_size = 8192
@@ -72,7 +73,7 @@ fn class_of(size: SlotSize) -> Class {
 fn free_list_of(size: SlotSize) -> Size { free_lists_address + 8 * class_of(size) }
 
 // Saves the bytes, in the previous slot if that's the right size, and otherwise frees it.
-pub fn save(edit space: Space, bytes: [u8], previous: Slot? = none) -> Slot {
+pub fn save(edit space: Space<any Backing>, bytes: [u8], previous: Slot? = none) -> Slot {
   // No other slot that is in use overlaps the new one, or has any of its bytes written.
   claim every ledger: Ledger {
     if succeeds and ledger.was_read() and ledger.may_release(previous) {
@@ -110,13 +111,13 @@ pub fn save(edit space: Space, bytes: [u8], previous: Slot? = none) -> Slot {
   Slot { address, size }
 }
 
-pub fn load(edit space: Space, slot: Slot) -> List<u8> {
+pub fn load(edit space: Space<any Backing>, slot: Slot) -> List<u8> {
   var bytes = List.filled(slot.size, u8(0))
   space.read(slot.address, edit bytes)
   bytes
 }
 
-pub fn free(edit space: Space, slot: Slot) {
+pub fn free(edit space: Space<any Backing>, slot: Slot) {
   claim every ledger: Ledger {
     if succeeds and ledger.was_read() and ledger.may_release(slot) {
       next = ledger.after_freeing(slot)
@@ -130,7 +131,7 @@ pub fn free(edit space: Space, slot: Slot) {
   space.write_address(list, slot.address)
 }
 
-fn allocate(edit space: Space, size: SlotSize) -> Size {
+fn allocate(edit space: Space<any Backing>, size: SlotSize) -> Size {
   list = free_list_of(size)
   reused = space.read_address(list)
   if reused != nowhere {

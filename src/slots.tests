@@ -2,14 +2,15 @@ import system { FakeDisk }
 import ./block { contents_size }
 import ./geometry { Layout }
 import ./page_folder
+import ./space { finish_step }
 import ./store { Store }
 
 with Fs, Disk, FileInfo, FileControl = FakeDisk.new()
 
 // The cache has room for two blocks, so that it's often emptied.
-fn open_space() -> Space { Space.new(:store(Store.open_to_edit("page")), 9000) }
+fn open_space() -> Space<Store> { Space.new(Store.open_to_edit("page"), 9000) }
 
-fn new_space() -> Space {
+fn new_space() -> Space<Store> {
   page_folder.create("page", Layout { width: 1, height: 1, layers: 1 })
   open_space()
 }
@@ -26,7 +27,7 @@ test "each slot keeps its bytes, whatever happens to the others" (actions: List<
         held[owner] = (save(edit space, bytes, held.get(owner).map(had => had.0)), bytes)
       }
       :drop(owner) => if held.swap_remove(owner) is some((slot, _)) { free(edit space, slot) }
-      :finish_step => space.finish_step()
+      :finish_step => finish_step(edit space)
     }
 
     for _, (slot, bytes) in held { expect load(edit space, slot) == bytes }

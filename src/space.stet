@@ -1,5 +1,6 @@
 // The contents of a store or a scratch file as one run of bytes, behind a cache of a fixed size.
 import io
+import ./backing { Backing }
 import ./block { Block, contents_size }
 import ./checksum { Damaged }
 import ./geometry { Layout }
@@ -7,12 +8,9 @@ import ./restores { Overwritten }
 import ./scratch { Scratch }
 import ./store { Store }
 
-// Where the blocks are kept.
-pub type Backing = store(Store) | scratch(Scratch)
-
-pub type Space {
+pub type Space<B: Backing> {
   pub readonly layout: Layout,
-  backing: Backing,
+  pub readonly backing: B,
   cache: Map<Size, CachedBlock> = Map(),
   pub readonly max_blocks: Int,
 }
@@ -20,28 +18,13 @@ pub type Space {
 
 data CachedBlock { block: Block, is_changed: Bool = false }
 
-pub fn Space.new(take backing: Backing, memory: Size) -> Space {
+pub fn Space.new(take backing: B, memory: Size) -> Space<B> {
   claim result.max_blocks == 1 or result.max_blocks * contents_size <= memory
 
-  layout = match backing {
-    :store(store) => store.layout()
-    :scratch(scratch) => scratch.layout
-  }
-
-  Space { layout, backing, max_blocks: max(memory / contents_size, 1) }
+  Space { layout: backing.layout(), backing, max_blocks: max(memory / contents_size, 1) }
 }
 
-pub fn Space.steps(self) -> Size {
-  :store(store) = @backing else panic("only a store has steps")
-  store.steps()
-}
-
-pub fn Space.damage(self) -> Damaged {
-  match @backing {
-    :store(store) => store.damage()
-    :scratch(scratch) => scratch.damage()
-  }
-}
+pub fn Space.damage(self) -> Damaged { @backing.damage() }
 
 // Bytes that have never been written are zeros.
 pub fn Space.read(edit self, address: Size, edit into: [u8]) {
@@ -81,10 +64,12 @@ pub fn Space.write_address(edit self, address: Size, target: Size) {
   @write_word(address, u64(target))
 }
 
-pub fn Space.finish_step(edit self) {
-  @empty_cache()
-  :store(store) = edit @backing else panic("only a store has steps")
-  store.finish_step()
+pub fn finish_step(edit space: Space<Store>) {
+  // So the changes that `empty_cache` saves can only have gone to the store.
+  claim Scratch.write never called
+
+  space.empty_cache()
+  space.backing.finish_step()
 }
 
 // Returns the block that has this address, where in it that is, and how much of `wanted` fits.
@@ -97,12 +82,7 @@ fn Space.cached(edit self, number: Size) -> edit CachedBlock
     fails Damaged | Overwritten | io.Error {
   if not @cache.has(number) {
     if @cache.size >= @max_blocks { @empty_cache() }
-    block = match @backing {
-      :store(store) => store.read(number)
-      :scratch(scratch) => scratch.read(number)
-    }
-
-    @cache[number] = CachedBlock { block }
+    @cache[number] = CachedBlock { block: @backing.read_block(number) }
   }
 
   @cache[number]
@@ -111,10 +91,8 @@ fn Space.cached(edit self, number: Size) -> edit CachedBlock
 // All the changed blocks go out together, since each write to the store waits for the disk.
 fn Space.empty_cache(edit self) {
   claim if succeeds {
-    match old @backing {
-      :store(_) => any Store.write(_, blocks) returned _ { has_changes(blocks, old @cache) }
-      :scratch(_) => any Scratch.write(_, blocks) returned _ { has_changes(blocks, old @cache) }
-    }
+    (any Store.write(_, blocks) returned _ { has_changes(blocks, old @cache) })
+      or any Scratch.write(_, blocks) returned _ { has_changes(blocks, old @cache) }
   }
 
   var changed = List<Block>()
@@ -132,10 +110,7 @@ fn Space.empty_cache(edit self) {
   prove every _, held in old @cache { unsorted.has(held.block) or not held.is_changed }
   changed.sort_by_int(block => block.number)
   prove every block in unsorted { changed.has(block) }
-  match edit @backing {
-    :store(store) => store.write(changed)
-    :scratch(scratch) => scratch.write(changed)
-  }
+  @backing.write_blocks(changed)
 }
 
 spec fn has_changes(blocks: [Block], cache: Map<Size, CachedBlock>) -> Bool {

@@ -7,6 +7,7 @@
 part store/opening, store/writing, store/reversing
 
 import io
+import ./backing { Backing }
 import ./block { Block, block_size }
 import ./checksum { Damaged }
 import ./difference { Difference }
@@ -35,11 +36,14 @@ spec fn Store.is_between_steps(self) -> Bool {
     and @block_count == @head.state.finished.block_count
 }
 
-pub fn Store.layout(self) -> Layout { @head.state.layout }
+pub Store is Backing {
+  fn layout(self) -> Layout { @head.state.layout }
+  fn damage(self) -> Damaged { Damaged { file: @tiles.name } }
+  fn read_block(self, number: Size) -> Block { @read(number) }
+  fn write_blocks(edit self, blocks: [Block]) { @write(blocks) }
+}
 
 pub fn Store.steps(self) -> Size { @head.state.finished.steps }
-
-pub fn Store.damage(self) -> Damaged { Damaged { file: @tiles.name } }
 
 fn Store.start_of(self, number: Size) -> Int { @head.state.finished.block_start(number) }
 

@@ -2,9 +2,11 @@
 part of fill
 
 // All that a fill works on, at one moment.
-spec data Stage { canvas: Canvas, area: Area, work: WorkList }
+spec data Stage { canvas: PageCanvas, area: Area, work: WorkList }
 
-spec fn stage(canvas: Canvas, area: Area, work: WorkList) -> Stage { Stage { canvas, area, work } }
+spec fn stage(canvas: PageCanvas, area: Area, work: WorkList) -> Stage {
+  Stage { canvas, area, work }
+}
 
 // Whether the disk has given back all that was saved on it, and otherwise held `page`.
 spec fn Stage.began_as(self, page: Picture) -> Bool {
@@ -17,7 +19,7 @@ spec fn Stage.follows(self, was: Stage) -> Bool {
     and (was.work.is_intact() or not @work.is_intact())
 }
 
-spec fn Job.is_for(self, canvas: Canvas, area: Area) -> Bool {
+spec fn Job.is_for(self, canvas: PageCanvas, area: Area) -> Bool {
   @layout == canvas.layout and identical(@bucket, area.bucket)
 }
 
@@ -43,7 +45,13 @@ spec fn Stage.keeps_filling(self, was: Stage) -> Bool {
   }
 }
 
-spec fn Visit.is_made(self, was: Canvas, earlier: Area, canvas: Canvas, area: Area) -> Bool {
+spec fn Visit.is_made(
+  self,
+  was: PageCanvas,
+  earlier: Area,
+  canvas: PageCanvas,
+  area: Area,
+) -> Bool {
   canvas.follows(was) and area.follows(earlier) and every page: Picture {
     every job: Job {
       if @is_due(job, page, was, earlier) and canvas.began_as(page) and area.is_intact() {
@@ -54,7 +62,7 @@ spec fn Visit.is_made(self, was: Canvas, earlier: Area, canvas: Canvas, area: Ar
   }
 }
 
-spec fn Visit.is_due(self, job: Job, page: Picture, canvas: Canvas, area: Area) -> Bool {
+spec fn Visit.is_due(self, job: Job, page: Picture, canvas: PageCanvas, area: Area) -> Bool {
   job.is_for(canvas, area)
     and @spot.layer == job.bucket.pen.layer
     and area.explains(job.before, canvas.picture(page))
@@ -63,9 +71,9 @@ spec fn Visit.is_due(self, job: Job, page: Picture, canvas: Canvas, area: Area) 
 spec fn takes_whole_tile(
   spot: Spot,
   painted: [Border; 4],
-  was: Canvas,
+  was: PageCanvas,
   earlier: Area,
-  canvas: Canvas,
+  canvas: PageCanvas,
   area: Area,
 ) -> Bool {
   if not canvas.layout.has(spot) { return false }
@@ -78,9 +86,9 @@ proof fn has_flooded(
   visit: Visit,
   open: Bitmap,
   reached: Bitmap,
-  was: Canvas,
+  was: PageCanvas,
   earlier: Area,
-  canvas: Canvas,
+  canvas: PageCanvas,
   area: Area,
 ) {
   require flood.is_flood(reached, open, visit.seeds), has_borders(visit.painted, reached)
