@@ -31,7 +31,7 @@ data Options {
 type Command =
   | new(width: Length, height: Length, NewOptions)  // make a blank page
   | draw(Shape)  // paint a shape
-  | fill(x: Coordinate, y: Coordinate, FillOptions)  // paint the area around a pixel
+  | fill(x: Coordinate, y: Coordinate, PenOptions, FillOptions)  // paint the area around a pixel
   | undo(UndoOptions)  // take back the last change, or several with --steps N
   // print a region
   | export(x: Coordinate, y: Coordinate, width: Length, height: Length, ExportOptions)
@@ -55,8 +55,6 @@ data PenOptions {
 }
 
 data FillOptions {
-  layer: Layer = 1,   // the layer to change
-  erase: Bool,        // paint with paper instead of ink
   lines: LayerList?,  // the layers whose ink bounds the area, such as 1,3
   tone: cli.File?,    // paint only the # of this grid, repeated over the page
 }
@@ -81,6 +79,15 @@ ExportOptions is cli.Cli { layer as "--layer LIST", format as "--format" }
 
 type TooFewSteps { steps: Size }
 
+TooFewSteps is Shown {
+  fn text(self) -> LogLine {
+    if @steps == 0 { return "there is nothing to undo" }
+
+    verb = if @steps == 1 { "is" } else { "are" }
+    system.unquoted_line("there {verb} only {counted(@steps, "step")} to undo")
+  }
+}
+
 // No command has a way to change a page's files that goes around the store's claims.
 claim never uses files except [
   files.read,
@@ -97,28 +104,31 @@ claim never uses files except [
   WorkList.push,
 ]
 
+// An option that is given twice is refused. `reject_repeats` only does that for those that take a
+// value, so flags such as --erase need a check of our own.
 fn read_options() -> Options {
   options = cli.read<Options>("canvas", reject_repeats: true)
+  reject_repeated_flags()
+  options
+}
 
-  // That lets a flag be repeated. Before a lone --, only an option can begin with two dashes.
+fn reject_repeated_flags() {
   var seen = Set<Text>()
   for argument in Env.args() {
-    if argument == "--" { break }
+    if argument == "--" { break }  // Until here, only an option can begin with two dashes.
     if argument.starts_with("--") and not seen.add(argument) {
       fail cli.invalid("canvas", "{system.unquoted_line(argument)} was given twice")
     }
   }
-
-  options
 }
 
 fn PenOptions.pen(self) -> Pen {
   Pen { layer: @layer, color: if @erase { :paper } else { :ink } }
 }
 
-fn FillOptions.bucket(self) -> Bucket {
+fn FillOptions.bucket(self, pen: Pen) -> Bucket {
   Bucket {
-    pen: PenOptions { layer: @layer, erase: @erase }.pen(),
+    pen,
     lines: @lines?.layers else [],
     tone: if @tone is some(file) { Tone.read(grid_file.open(file.path())) } else { none },
   }
@@ -132,19 +142,11 @@ fn run(folder: Path, memory: Size, command: Command) {
     :new(width, height, options) =>
       page_folder.create(folder, Layout { width, height, layers: options.layers })
     :draw(shape) => print_change(draw_shape(folder, memory, shape))
-    :fill(x, y, options) => print_change(fill.run(folder, memory, options.bucket(), Point { x, y }))
-    :undo(options) => {
-      var opened = Store.open_to_edit(folder)
-      if not opened.undo(options.steps) { fail TooFewSteps { steps: opened.steps() } }
-      Console.print("undone, {counted(opened.steps(), "step")} left")
-    }
-    :export(x, y, width, height, options) => {
-      var page = canvas.open_to_read(folder, memory)
-      area = Rectangle { x, y, width, height }
-      io.with_stdout(
-        add => export.write(edit page, options.layer.layers, area, options.format, add)
-      )
-    }
+    :fill(x, y, pen_options, options) =>
+      print_change(fill.run(folder, memory, options.bucket(pen_options.pen()), Point { x, y }))
+    :undo(options) => print_undone(undo(folder, options.steps))
+    :export(x, y, width, height, options) =>
+      print_region(canvas.open_to_read(folder, memory), Rectangle { x, y, width, height }, options)
     :info => print_info(canvas.open_to_read(folder, memory))
   }
 }
@@ -166,11 +168,24 @@ fn draw_shape(folder: Path, memory: Size, shape: Shape) -> Int {
   }
 }
 
+// Returns how many steps are left.
+fn undo(folder: Path, count: StepCount) -> Size {
+  var opened = Store.open_to_edit(folder)
+  if not opened.undo(count) { fail TooFewSteps { steps: opened.steps() } }
+  opened.steps()
+}
+
 fn print_change(pixels: Int) { Console.print("{counted(pixels, "pixel")} changed") }
+
+fn print_undone(steps_left: Size) { Console.print("undone, {counted(steps_left, "step")} left") }
 
 // The number has no commas, so that scripts can read it.
 fn counted(count: Int, noun: Str) -> Text {
   if count == 1 { "1 {noun}" } else { "{count} {noun}s" }
+}
+
+fn print_region(take page: PageCanvas, area: Rectangle, options: ExportOptions) {
+  io.with_stdout(add => export.write(edit page, options.layer.layers, area, options.format, add))
 }
 
 fn print_info(take page: PageCanvas) {
@@ -205,9 +220,7 @@ fn main() -> u8 {
         refused,
         "canvas: a tone needs 1 to {tone.max_side} rows, of one length from 1 to {tone.max_side}",
       )
-      TooFewSteps { steps: 0 } => io.report(refused, "canvas: there is nothing to undo")
-      TooFewSteps { steps: 1 } => io.report(refused, "canvas: there is only 1 step to undo")
-      TooFewSteps { steps } => io.report(refused, "canvas: there are only {steps} steps to undo")
+      TooFewSteps(too_few) => io.report(refused, "canvas: {too_few}")
       Damaged(damage) => io.report(file_trouble, "canvas: {damage}")
       Mismatch(mismatch) => io.report(file_trouble, "canvas: {mismatch}")
       Replaced(replaced) => io.report(file_trouble, "canvas: {replaced}")
