@@ -76,16 +76,6 @@ pub fn Difference.restore(self, edit block: [u8]) {
   }
 }
 
-// A difference brings back the old block from any mix of its old bytes and its new ones.
-pub fn reverses_a_torn_write(before: [u8], after: [u8], take torn: List<u8>) -> Bool {
-  require before.size == block_size, after.size == block_size, torn.size == block_size
-  require every at in 0..block_size { torn[at] == before[at] or torn[at] == after[at] }
-  claim result
-
-  between(before, after).restore(edit torn)
-  torn == before
-}
-
 // A step may overwrite a block many times, and a crash, even during recovery, may leave each byte
 // from any of those versions. The differences, applied newest first, still bring back the first.
 // `states[n]` is the block once all but the oldest n of them have been applied.

@@ -93,10 +93,10 @@ fn begin(edit canvas: PageCanvas, edit area: Area, start: Point, edit work: Work
   var seeds = Bitmap.empty()
   seeds.add(start.x % tile_side, start.y % tile_side)
   spot = start.spot(area.bucket.pen.layer)
-  painted = fill_tile(edit canvas, edit area, spot, seeds)
-  leave_tile(edit work, canvas.layout, spot, painted)
+  borders = fill_tile(edit canvas, edit area, spot, seeds)
+  leave_tile(edit work, canvas.layout, spot, borders)
 
-  spec visit = Visit { spot, seeds, painted }
+  spec visit = Visit { spot, seeds, borders }
   proof has_begun(visit, start, old stage(canvas, area, work), stage(canvas, area, work))
 }
 
@@ -118,18 +118,18 @@ fn take_crossing(edit canvas: PageCanvas, edit area: Area, edit work: WorkList) 
   }
 
   spec popped = stage(canvas, area, work)
-  painted = if openness is :unknown {
+  borders = if openness is :unknown {
     fill_tile(edit canvas, edit area, spot, pixels.to_bitmap(side))
   } else {
     fill_plain_tile(edit canvas, edit area, spot)
   }
 
   // There's no need to go back to the pixels that the fill came from.
-  var exits = copy painted
-  exits[Int(side)] = painted[Int(side)].without(pixels)
+  var exits = copy borders
+  exits[Int(side)] = borders[Int(side)].without(pixels)
   leave_tile(edit work, canvas.layout, spot, exits)
 
-  spec visit = Visit { spot, seeds: pixels.to_bitmap(side), painted }
+  spec visit = Visit { spot, seeds: pixels.to_bitmap(side), borders }
   proof has_crossed(
     visit,
     crossing,
@@ -145,7 +145,7 @@ fn take_crossing(edit canvas: PageCanvas, edit area: Area, edit work: WorkList) 
 fn fill_tile(edit canvas: PageCanvas, edit area: Area, spot: Spot, seeds: Bitmap) -> [Border; 4] {
   proved require area.suits(canvas.layout)
   claim if succeeds {
-    visit = Visit { spot, seeds, painted: result }
+    visit = Visit { spot, seeds, borders: result }
     visit.is_made(old canvas, old area, canvas, area)
   }
 
@@ -154,11 +154,11 @@ fn fill_tile(edit canvas: PageCanvas, edit area: Area, spot: Spot, seeds: Bitmap
   spec was = canvas
   spec earlier = area
   area.add(edit canvas, spot, reached)
-  painted = for_each_side(side => Border.of(reached, side))
+  borders = for_each_side(side => Border.of(reached, side))
 
-  spec visit = Visit { spot, seeds, painted }
+  spec visit = Visit { spot, seeds, borders }
   proof has_flooded(visit, open, reached, was, earlier, canvas, area)
-  painted
+  borders
 }
 
 // The same for a tile that is all open, where any seed would reach every pixel.
@@ -178,21 +178,21 @@ inline fn for_each_side(border_on: fn(Side) -> Border) -> [Border; 4] {
   [border_on(:left), border_on(:right), border_on(:top), border_on(:bottom)]
 }
 
-fn leave_tile(edit work: WorkList, layout: Layout, spot: Spot, painted: [Border; 4]) {
+fn leave_tile(edit work: WorkList, layout: Layout, spot: Spot, borders: [Border; 4]) {
   claim work.is_intact() == (old work).is_intact()
   claim if succeeds {
-    adds_exits((old work).pending(), work.pending(), layout, spot, painted)
+    adds_exits((old work).pending(), work.pending(), layout, spot, borders)
   }
 
   for done, side in Side.all {
     invariant every crossing: Crossing {
       work.pending().has(crossing)
         == ((old work).pending().has(crossing)
-          or (is_exit(crossing, layout, spot, painted)
+          or (is_exit(crossing, layout, spot, borders)
             and Int(border.opposite(crossing.side)) < done))
     }
 
-    pixels = painted[Int(side)]
+    pixels = borders[Int(side)]
     if pixels.is_empty() { continue }
     next = border.neighbor(layout, spot, side) else continue
     work.push(Crossing { spot: next, side: border.opposite(side), pixels })

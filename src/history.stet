@@ -66,7 +66,7 @@ pub spec fn is_next(end: Int, first: Int) -> Bool {
 // Returns the mark at which the step that ends here began. It reads all of that step's records, and
 // fails if one is damaged, or if they are those of a step with another stamp.
 pub fn History.step_start(self, step_end: Size, stamp: Stamp) -> Mark {
-  // It's in the newest record that has one, so an undo goes back by just one step.
+  // It's in the newest record that has one, so no step is skipped.
   claim if succeeds {
     last History.record_before returned some((record, _))
       and (record == :began_stamped(result, stamp)

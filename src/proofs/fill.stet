@@ -232,10 +232,10 @@ proof fn begins(job: Job, visit: Visit, before: Picture, after: Picture, pending
   require visit.floods(job, before, after)
   require every pixel: Pixel { not before.has(pixel) }
   require every pixel: Pixel { visit.is_seed(pixel) == (pixel == job.start) }
-  require adds_exits([], pending, job.layout, visit.spot, visit.painted)
+  require adds_exits([], pending, job.layout, visit.spot, visit.borders)
   claim job.is_underway(after, pending)
 
-  advances(job, visit, visit.painted, before, after, [], pending)
+  advances(job, visit, visit.borders, before, after, [], pending)
 }
 
 spec fn is_popped(crossing: Crossing, was_pending: [Crossing], rest: [Crossing]) -> Bool {
@@ -287,9 +287,9 @@ spec fn Visit.comes_by(self, crossing: Crossing, exits: [Border; 4]) -> Bool {
   @spot == crossing.spot
     and (every pixel: Pixel { @is_seed(pixel) == leads_to(crossing, pixel) })
     and every side: Side {
-      painted = @painted[Int(side)]
+      reached = @borders[Int(side)]
       exits[Int(side)]
-        == if side == crossing.side { painted.without(crossing.pixels) } else { painted }
+        == if side == crossing.side { reached.without(crossing.pixels) } else { reached }
     }
 }
 

@@ -70,7 +70,7 @@ spec fn Visit.is_due(self, job: Job, page: Picture, canvas: PageCanvas, area: Ar
 
 spec fn takes_whole_tile(
   spot: Spot,
-  painted: [Border; 4],
+  borders: [Border; 4],
   was: PageCanvas,
   earlier: Area,
   canvas: PageCanvas,
@@ -79,7 +79,7 @@ spec fn takes_whole_tile(
   if not canvas.layout.has(spot) { return false }
 
   whole = Bitmap.of(canvas.layout.extent(spot).patch())
-  has_borders(painted, whole) and area.has_added(earlier, spot, whole, was, canvas)
+  has_borders(borders, whole) and area.has_added(earlier, spot, whole, was, canvas)
 }
 
 proof fn has_flooded(
@@ -91,7 +91,7 @@ proof fn has_flooded(
   canvas: PageCanvas,
   area: Area,
 ) {
-  require flood.is_flood(reached, open, visit.seeds), has_borders(visit.painted, reached)
+  require flood.is_flood(reached, open, visit.seeds), has_borders(visit.borders, reached)
   require canvas.follows(was), area.follows(earlier)
   require earlier.has_open_pixels(was, visit.spot, open)
   require area.has_added(earlier, visit.spot, reached, was, canvas)
@@ -116,7 +116,7 @@ proof fn has_begun(visit: Visit, start: Point, first: Stage, now: Stage) {
     visit.is_seed(pixel) == (pixel == Pixel.at(first.area.bucket.pen.layer, start))
   }
 
-  require adds_exits([], now.work.pending(), now.canvas.layout, visit.spot, visit.painted)
+  require adds_exits([], now.work.pending(), now.canvas.layout, visit.spot, visit.borders)
   claim every page: Picture {
     if now.began_as(page) {
       now.is_doing(
@@ -166,7 +166,7 @@ proof fn has_crossed(
   require visit.is_made(popped.canvas, popped.area, now.canvas, now.area)
     or (popped.area.has_openness(popped.canvas, visit.spot, :open)
       and takes_whole_tile(
-        visit.spot, visit.painted, popped.canvas, popped.area, now.canvas, now.area,
+        visit.spot, visit.borders, popped.canvas, popped.area, now.canvas, now.area,
       ))
   claim every page: Picture {
     every job: Job {

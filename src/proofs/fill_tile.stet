@@ -1,7 +1,8 @@
 // What one visit to a tile adds to the area, whether it floods a bitmap or takes a plain tile.
 part of fill
 
-spec data Visit { spot: Spot, seeds: Bitmap, painted: [Border; 4] }
+// `borders` has the pixels that it reached along each side, whether or not the tone painted them.
+spec data Visit { spot: Spot, seeds: Bitmap, borders: [Border; 4] }
 
 spec fn Visit.is_open(self, job: Job, before: Picture, pixel: Pixel) -> Bool {
   pixel.spot == @spot and job.is_open(pixel) and not before.has(pixel)
@@ -52,7 +53,7 @@ spec fn Visit.floods(self, job: Job, before: Picture, after: Picture) -> Bool {
     and every side: Side {
       every pixel: Pixel {
         if pixel.spot == @spot {
-          @painted[Int(side)].covers(side, pixel.x, pixel.y)
+          @borders[Int(side)].covers(side, pixel.x, pixel.y)
             == (side.has(pixel.x, pixel.y) and differs(before, after, pixel))
         }
       }
@@ -63,11 +64,11 @@ spec fn differs(before: Picture, after: Picture, pixel: Pixel) -> Bool {
   after.has(pixel) != before.has(pixel)
 }
 
-spec fn has_borders(painted: [Border; 4], pixels: Bitmap) -> Bool {
+spec fn has_borders(borders: [Border; 4], pixels: Bitmap) -> Bool {
   every side: Side {
     every y in 0..tile_side {
       every x in 0..tile_side {
-        painted[Int(side)].covers(side, x, y) == (side.has(x, y) and is_in(pixels, x, y))
+        borders[Int(side)].covers(side, x, y) == (side.has(x, y) and is_in(pixels, x, y))
       }
     }
   }
@@ -82,7 +83,7 @@ spec fn Visit.enters_plain_tile(self, job: Job, before: Picture) -> Bool {
 }
 
 // Whether `open` has the open pixels, and `reached` was added to make the picture after.
-spec fn Visit.paints(
+spec fn Visit.reaches(
   self,
   job: Job,
   open: Bitmap,
@@ -103,8 +104,8 @@ proof fn floods_a_tile(
   before: Picture,
   after: Picture,
 ) {
-  require flood.is_flood(reached, open, visit.seeds), has_borders(visit.painted, reached)
-  require visit.paints(job, open, reached, before, after)
+  require flood.is_flood(reached, open, visit.seeds), has_borders(visit.borders, reached)
+  require visit.reaches(job, open, reached, before, after)
   claim visit.floods(job, before, after)
 
   prove every pixel: Pixel {
@@ -190,7 +191,7 @@ proof fn floods_a_plain_tile(job: Job, visit: Visit, before: Picture, after: Pic
 
   spec whole = Bitmap.of(job.layout.extent(visit.spot).patch())
 
-  require has_borders(visit.painted, whole), after.is_painted(before, visit.spot, whole, :ink)
+  require has_borders(visit.borders, whole), after.is_painted(before, visit.spot, whole, :ink)
 
   claim visit.floods(job, before, after)
 
