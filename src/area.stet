@@ -135,11 +135,6 @@ proof fn sees_through_paint(area: Area, canvas: PageCanvas) {
   }
 }
 
-// How many of a command's bytes of memory the area takes.
-pub fn memory_share(bucket: Bucket, memory: Size) -> Size {
-  if bucket.closes_its_path() { 0 } else { memory / 4 }
-}
-
 pub fn Area.new(take bucket: Bucket, folder: Path, layout: Layout, memory: Size) -> Area {
   claim if succeeds {
     identical(result.bucket, old bucket) and result.is_new(layout)

@@ -8,6 +8,7 @@ import ./directory { Census }
 import ./geometry { Color, Layer, Layout, Point, Spot }
 import ./picture { Picture, Pixel }
 import ./scratch { Scratch }
+import ./shares
 import ./space { Space }
 import ./store { Store }
 import ./tile { Tile, fits }
@@ -118,13 +119,14 @@ fn finish_step(edit canvas: PageCanvas) {
   space.finish_step(edit canvas.space)
 }
 
-// The blocks get a smaller share, since saving them takes up to twice their size again.
 fn Canvas.new(take backing: B, memory: Size) -> Canvas<B> {
-  claim result.max_tiles == 1 or result.max_tiles * tile.raw_size <= memory * 5 / 8
-  claim result.space.max_blocks == 1 or result.space.max_blocks * contents_size <= memory / 8
+  spec allowed = shares.of_canvas(memory)
+  claim result.max_tiles == 1 or result.max_tiles * tile.raw_size <= allowed.tiles
+  claim result.space.max_blocks == 1 or result.space.max_blocks * contents_size <= allowed.blocks
 
-  space = Space.new(backing, memory / 8)
-  Canvas { layout: space.layout, space, max_tiles: max(memory * 5 / 8 / tile.raw_size, 1) }
+  share = shares.of_canvas(memory)
+  space = Space.new(backing, share.blocks)
+  Canvas { layout: space.layout, space, max_tiles: max(share.tiles / tile.raw_size, 1) }
 }
 
 pub fn steps(page: PageCanvas) -> Size { page.space.backing.steps() }

@@ -2,7 +2,7 @@
 // comes up to another tile on the work list. A tile may be entered many times.
 part proofs/fill, proofs/fill_tile, proofs/fill_canvas
 
-import ./area { Area, memory_share }
+import ./area { Area }
 import ./bitmap { Bitmap, is_in }
 import ./border { Border, Side }
 import ./bucket { Bucket }
@@ -10,6 +10,7 @@ import ./canvas { PageCanvas }
 import ./flood
 import ./geometry { Layout, Point, Spot, TileIndex, tile_side }
 import ./picture { Picture, Pixel }
+import ./shares
 import ./work_list { Crossing, WorkList }
 
 // A fill that has been asked for. What it should do is defined here without regard to tiles.
@@ -50,10 +51,10 @@ spec fn job_for(layout: Layout, before: Picture, bucket: Bucket, start: Point) -
 
 // Fills from `start` as one step of the page in `folder`, and returns how many pixels changed.
 pub fn run(folder: Path, memory: Size, bucket: Bucket, start: Point) -> Int {
-  area_memory = memory_share(bucket, memory)
-  canvas.change(folder, memory - area_memory, (edit page) => {
-    var work = WorkList.new(folder, memory)
-    var area = Area.new(bucket, folder, page.layout, area_memory)
+  share = shares.of_fill(memory, has_marks: not bucket.closes_its_path())
+  canvas.change(folder, share.page, (edit page) => {
+    var work = WorkList.new(folder, share.work_list)
+    var area = Area.new(bucket, folder, page.layout, share.marks)
     fill(edit page, edit area, start, edit work)
   })
 }

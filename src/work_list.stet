@@ -14,8 +14,7 @@ pub data Crossing { spot: Spot, side: Side, pixels: Border }
 
 Crossing is Bytes
 
-// By default, a buffer holds 4,096 crossings.
-const memory_per_crossing = 16 * 1024
+const crossing_size = 64  // how many bytes one takes in memory
 
 pub type WorkList { this_wave: Pile, next_wave: Pile }
 
@@ -45,16 +44,15 @@ pub spec fn WorkList.pending(self) -> [Crossing] { @this_wave.crossings() + @nex
 // all that the proofs suppose of the files.
 pub spec fn WorkList.is_intact(self) -> Bool { @this_wave.is_intact and @next_wave.is_intact }
 
-// `memory` is the number of bytes that the whole program may keep, of which this takes a small
-// part.
+// `memory` is the number of bytes that the two buffers may take.
 pub fn WorkList.new(folder: Path, memory: Size) -> WorkList {
   claim if succeeds { result.is_intact() and result.pending().is_empty() }
   claim if succeeds {
     size = max(result.this_wave.buffer_size, result.next_wave.buffer_size)
-    size == 1 or size * memory_per_crossing <= memory
+    size == 1 or 2 * size * crossing_size <= memory
   }
 
-  buffer_size = max(memory / memory_per_crossing, 1)
+  buffer_size = max(memory / 2 / crossing_size, 1)
   WorkList {
     this_wave: Pile { file: nameless_file(folder), buffer_size },
     next_wave: Pile { file: nameless_file(folder), buffer_size },

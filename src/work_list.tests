@@ -1,16 +1,19 @@
 import system { FakeDisk }
+import ./shares
 
 with Fs, Disk, FileInfo, FileControl = FakeDisk.new()
 
 type Action = push | pop
 type BufferSize = Int where 1 <= it <= 4
 
+fn new_list(buffer_size: Size) -> WorkList { WorkList.new("page", 2 * buffer_size * crossing_size) }
+
 test "each crossing comes out once, in the wave after its own" (
   actions: List<Action>,
   buffer_size: BufferSize,
 ) {
   io.make_folders("page")
-  var list = WorkList.new("page", buffer_size * memory_per_crossing)
+  var list = new_list(buffer_size)
   var this_wave = List<Crossing>(), next_wave = List<Crossing>()
   for number, action in actions + List.filled(actions.size + 1, Action.pop) {
     if action is :push {
@@ -35,7 +38,7 @@ fn crossing_at(column: Int) -> Crossing {
 
 test "at the default memory, a long list goes to disk and all comes back" {
   io.make_folders("page")
-  var list = WorkList.new("page", 64 << 20)
+  var list = WorkList.new("page", shares.of_fill(64 << 20, has_marks: false).work_list)
   for column in 0..10_000 { list.push(crossing_at(column)) }
   expect list.next_wave.buffer.size == 10_000 - 2 * 4096
   for column in reverse 0..10_000 { expect list.pop() == crossing_at(column) }
@@ -44,7 +47,7 @@ test "at the default memory, a long list goes to disk and all comes back" {
 
 test "a damaged work file is reported, and gives no crossing" (position: u16) {
   io.make_folders("page")
-  var list = WorkList.new("page", 2 * memory_per_crossing)
+  var list = new_list(buffer_size: 2)
   for column in 0..2 { list.push(crossing_at(column)) }
   var saved = list.next_wave.file.read_all()
   saved[Int(position) % saved.size] ^= 1
