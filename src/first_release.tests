@@ -1,8 +1,9 @@
 import system { FakeDisk }
-import ./block { Block }
 import ./head { Head }
 import ./matching { is_refused }
-import ./store { Backup, back_up, copy_first_release_page, one_edit, run_command, undo, version }
+import ./store {
+  Backup, Version, back_up, copy_first_release_page, one_edit, run_command, undo, version,
+}
 
 with Fs, Disk, FileInfo, FileControl = FakeDisk.new()
 
@@ -10,7 +11,11 @@ test "a page of the first release recovers on a disk that had no room for its la
   copy_first_release_page()
   before = version()
   Fs.free_bytes = each(200, 3000)
-  expect run_command(one_edit(1), before.1, is_killed: false) fails io.Error { reason: :full, .. }
+  expect run_command(one_edit(1), before.blocks, is_killed: false) fails io.Error {
+    reason: :full,
+    ..,
+  }
+
   expect Head.read(io.open("page/canvas.head")).state.has_unfinished_step()
   expect version() == before
 }
@@ -18,11 +23,11 @@ test "a page of the first release recovers on a disk that had no room for its la
 // Cuts the power during an undo that takes a page back to before its label, and to fewer blocks
 // than come before that. `check` is given backups that have the label, and the page's two right
 // versions.
-fn crash_in_undo_past_label<E>(check: fn([Backup], [(Size, List<Block>)]) fails E) {
+fn crash_in_undo_past_label<E>(check: fn([Backup], [Version]) fails E) {
   copy_first_release_page("grown")
   var backups = List<Backup>()
   for command in [one_edit(1), :undo(1), one_edit(2), one_edit(3)] {
-    run_command(command, version().1, is_killed: false)
+    run_command(command, version().blocks, is_killed: false)
     if command is :step(_, _) { backups.push(back_up()) }
   }
 
@@ -42,8 +47,8 @@ fn crash_in_undo_past_label<E>(check: fn([Backup], [(Size, List<Block>)]) fails 
 test "an undo that goes back into the first release's steps is whole, despite a power cut" {
   crash_in_undo_past_label((_, versions) => {
     expect versions.has(version())
-    if version().0 > 0 { expect undo(version().0) }
-    expect version() == (0, [])
+    if version().steps > 0 { expect undo(version().steps) }
+    expect version() == Version { steps: 0, blocks: [] }
   })
 }
 

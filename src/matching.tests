@@ -1,8 +1,7 @@
 import system { FakeDisk }
-import ./block { Block }
 import ./store {
-  Command, Edit, Origin, StepCount, back_up, backups_of, edited, one_edit, run_command, undo,
-  version,
+  Command, Edit, Origin, StepCount, Version, back_up, backups_of, edited, one_edit, run_command,
+  undo, version,
 }
 
 with Fs, Disk, FileInfo, FileControl = FakeDisk.new()
@@ -50,19 +49,20 @@ test "a head or tiles from any other moment or page are refused" (
 
 // Cuts the power during a step or an undo, and puts back one file of a backup before anything else
 // opens the page. `check` is given the two versions that the page may rightly have.
-fn put_back_after_crash<E>(name: Str, check: fn([(Size, List<Block>)]) fails E) {
+fn put_back_after_crash<E>(name: Str, check: fn([Version]) fails E) {
   twice = Command.step(Edit { block: 0, at: 9, byte: 4 }, [Edit { block: 0, at: 99, byte: 5 }])
   backups = backups_of(:new, [one_edit(1), one_edit(2), :undo(1), twice, one_edit(2), :undo(1)])
   before = version()
   change = Edit { block: 0, at: 1000, byte: 3 }
+  stepped = Version { steps: before.steps + 1, blocks: edited(before.blocks, change) }
   (command, after) = each(
-    (Command.step(change, []), (before.0 + 1, edited(before.1, change).0)),
+    (Command.step(change, []), stepped),
     (Command.undo(1), backups[1].version),
     (Command.undo(2), backups[0].version),
   )
 
   Disk.power_loss_after = each(0..26)
-  run_command(command, before.1, false) catch _ {}
+  run_command(command, before.blocks, is_killed: false) catch _ {}
   Disk.restart(each(0..4))
   crashed = copy Fs.files
   for backup in backups {
@@ -105,10 +105,10 @@ test "with a history from any moment or page, each undo is exact or changes noth
       Fs.files = now.files
       Fs.files["page/canvas.history"] = backup.files["page/canvas.history"]
       expect version() == now.version
-      var steps: Int = now.version.0
-      while steps - count >= own[0].version.0 and try_to_undo(count) {
+      var steps: Int = now.version.steps
+      while steps - count >= own[0].version.steps and try_to_undo(count) {
         steps -= count
-        expect version() == own.last_where(earlier => earlier.version.0 == steps)?.version
+        expect version() == own.last_where(earlier => earlier.version.steps == steps)?.version
       }
     }
   }

@@ -9,7 +9,7 @@ with Fs, Disk, FileInfo, FileControl = FakeDisk.new()
 // Copies the backup over the page's files, as cp does, but stops after `size` bytes of each. Then
 // each block that a reader gets has to be of the drawing that it had opened.
 fn read_during_restore(backup: Backup, keeps_time: Bool, size: Size) {
-  blocks = version().1
+  blocks = version().blocks
   reader = Store.open_to_read("page")
   for name in ["canvas.head", "canvas.history", "canvas.tiles"] {
     file = io.open_to_write("page/{name}")

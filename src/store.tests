@@ -63,11 +63,13 @@ pub type Few = Int where 1 <= it <= 3
 
 pub fn one_edit(byte: u8) -> Command { :step(Edit { block: 0, at: 1000, byte }, []) }
 
-pub fn edited(take blocks: List<Block>, change: Edit) -> (List<Block>, Size) {
-  number = Int(change.block) % min(blocks.size + 1, 3)
+fn Edit.block_among(self, blocks: [Block]) -> Size { Int(@block) % min(blocks.size + 1, 3) }
+
+pub fn edited(take blocks: List<Block>, change: Edit) -> List<Block> {
+  number = change.block_among(blocks)
   if number == blocks.size { blocks.push(block_of(number, 0)) }
   blocks[number].contents[Int(change.at) % contents_size] = change.byte
-  (blocks, number)
+  blocks
 }
 
 pub fn run_command(command: Command, take blocks: List<Block>, is_killed: Bool) {
@@ -76,9 +78,9 @@ pub fn run_command(command: Command, take blocks: List<Block>, is_killed: Bool) 
     :undo(count) => _ = store.undo(count)
     :step(first, rest) => {
       for change in [first] + rest {
-        (next, number) = edited(blocks, change)
-        store.write([next[number]])
-        blocks = next
+        number = change.block_among(blocks)
+        blocks = edited(blocks, change)
+        store.write([blocks[number]])
       }
 
       if not is_killed { store.finish_step() }
@@ -86,14 +88,17 @@ pub fn run_command(command: Command, take blocks: List<Block>, is_killed: Bool) 
   }
 }
 
-// Opens the page, and returns its number of steps and all its blocks.
-pub fn version() -> (Size, List<Block>) {
+// All that a reader sees of a page.
+pub data Version { steps: Size, blocks: List<Block> }
+
+pub fn version() -> Version {
   store = Store.open_to_read("page")
-  (store.steps(), List.filled_by(store.block_count, number => store.read(number)))
+  blocks = List.filled_by(store.block_count, number => store.read(number))
+  Version { steps: store.steps(), blocks }
 }
 
 // A copy of the page that was taken between two commands.
-pub data Backup { files: Map<Text, List<u8>>, version: (Size, List<Block>) }
+pub data Backup { files: Map<Text, List<u8>>, version: Version }
 
 pub fn back_up() -> Backup { Backup { version: version(), files: Fs.files } }
 
@@ -119,15 +124,15 @@ pub fn backups_of(origin: Origin, commands: [Command]) -> List<Backup> {
     create("page", layout)
   } else {
     copy_first_release_page()
-    run_command(one_edit(1), version().1, is_killed: false)
+    run_command(one_edit(1), version().blocks, is_killed: false)
   }
 
   backups.push(back_up())
   for command in commands {
-    (steps, blocks) = version()
+    Version { steps, blocks } = version()
     if origin == :first_release
         and command is :undo(count)
-        and steps - count < backups[0].version.0 {
+        and steps - count < backups[0].version.steps {
       continue
     }
 
@@ -160,7 +165,7 @@ test "steps, undos, kills and power cuts in any order leave a whole version" (
     var if_done = copy versions
     if command is :step(first, rest) {
       var next = copy blocks
-      for change in [first] + rest { next = edited(next, change).0 }
+      for change in [first] + rest { next = edited(next, change) }
       if_done.push(next)
     } else if command is :undo(count) and versions.size > count {
       if_done.truncate(versions.size - count)
@@ -181,9 +186,8 @@ test "steps, undos, kills and power cuts in any order leave a whole version" (
       run_command(command, blocks, is_killed: false)
     }
 
-    (steps, held) = version()
-    if is_done or steps == if_done.size - 1 { versions = if_done }
-    expect steps == versions.size - 1
-    expect held == versions[versions.size - 1]
+    seen = version()
+    if is_done or seen.steps == if_done.size - 1 { versions = if_done }
+    expect seen == Version { steps: versions.size - 1, blocks: versions[versions.size - 1] }
   }
 }

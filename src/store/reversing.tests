@@ -97,7 +97,7 @@ test "whatever a crash is seen to have left, it stays so if a copy of the head i
 ) {
   first_step()
   second_step()
-  blocks = version().1
+  blocks = version().blocks
   Disk.power_loss_after = each(0..30)
   run_command(command, blocks, is_killed: false) catch _ {}
 
@@ -172,8 +172,8 @@ test "any harm to the history costs only the undoing of old steps" (harm: Harm, 
   expect saved() == [5, 2, 6, 0]
 
   before = version()
-  run_command(:step(Edit { block: 1, at: 0, byte: 9 }, []), before.1, is_killed: false)
-  expect version().1[1].contents[0] == 9
+  run_command(:step(Edit { block: 1, at: 0, byte: 9 }, []), before.blocks, is_killed: false)
+  expect version().blocks[1].contents[0] == 9
   expect undo()
   expect version() == before
 
