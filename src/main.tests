@@ -43,18 +43,21 @@ pub const reads: List<Text> = ["page export 0 200 600 100", "page info"]
 
 pub type PageFile = head | history | tiles
 
+pub fn PageFile.path(self, folder: Str = "page") -> Text { "{folder}/canvas.{@name}" }
+
 pub fn PageFile.contents(self, folder: Str = "page") -> List<u8> {
-  read_file_bytes("{folder}/canvas.{@name}") else panic("the page has all its files")
+  read_file_bytes(@path(folder)) else panic("the page has this file")
 }
 
-pub fn PageFile.put_back(self, contents: [u8]) { write_file("page/canvas.{@name}", contents) }
+pub fn PageFile.put_back(self, contents: [u8]) { write_file(@path(), contents) }
 
-pub fn page_files(folder: Str = "page") -> List<List<u8>> {
-  PageFile.all.map(file => file.contents(folder))
+// Returns the bytes of each file, or none for one that is missing.
+pub fn page_files(folder: Str = "page") -> List<List<u8>?> {
+  PageFile.all.map(file => read_file_bytes(file.path(folder)))
 }
 
 pub fn copy_page(from: Str, to: Str) {
-  for file in PageFile.all { write_file("{to}/canvas.{file.name}", file.contents(from)) }
+  for file in PageFile.all { write_file(file.path(to), file.contents(from)) }
 }
 
 pub const not_together = `"page/canvas.head" and "page/canvas.tiles" don't belong together`

@@ -1,23 +1,26 @@
 // Files that are damaged or lost.
-import server/scenarios { CommandResult, read_file_bytes, remove_file, run_command, write_file }
-import ../main { PageFile, expect_all_refused, not_together_or_damaged, refusal, with_drawing }
+import server/scenarios { CommandResult, remove_file, run_command }
+import ../main {
+  PageFile, copy_page, expect_all_refused, not_together_or_damaged, page_files, refusal,
+  with_drawing,
+}
 
 test "a damaged byte is reported, or does no harm" (file: PageFile, position: u32) with scenarios {
   with_drawing(() => {
-    path = "page/canvas.{file.name}"
     commands = ["page export 0 200 600 100", "page undo", "page undo", "page export 0 200 600 100"]
-    intact = PageFile.all.map(each_file => read_file_bytes("page/canvas.{each_file.name}") else [])
+    copy_page("page", "intact")
     expected = commands.map(arguments => run_command(arguments))
 
-    for at, each_file in PageFile.all { write_file("page/canvas.{each_file.name}", intact[at]) }
-    var damaged = copy intact[Int(file)]
+    copy_page("intact", "page")
+    var damaged = file.contents()
     damaged[Int(position) % damaged.size] ^= 0x10
-    write_file(path, damaged)
+    file.put_back(damaged)
     for at, arguments in commands {
       result = run_command(arguments)
       if result == expected[at] { continue }
       expect file != :head
-      expect result == CommandResult { exit_code: 3, stderr: "canvas: \"{path}\" is damaged\n" }
+      expect result
+        == CommandResult { exit_code: 3, stderr: "canvas: \"{file.path()}\" is damaged\n" }
       return
     }
   })
@@ -48,17 +51,12 @@ test "a page that has lost its head isn't said to be absent" with scenarios {
 
 test "whichever file is lost, every command names it and changes nothing" with scenarios {
   with_drawing(() => {
-    paths = PageFile.all.map(file => "page/canvas.{file.name}")
-    lost = paths[each(0..3)]
+    lost = each(PageFile.all).path()
     remove_file(lost)
-    before = paths.map(path => read_file_bytes(path))
+    before = page_files()
 
     expect run_command("page new 5 5") == refusal("there is already a page in page")
-    for arguments in ["info", "export 0 0 1 1", "undo", "fill 0 0", "draw rect 0 0 1 1"] {
-      expect run_command("page {arguments}")
-        == CommandResult { exit_code: 3, stderr: "canvas: \"{lost}\": no such file or folder\n" }
-    }
-
-    expect paths.map(path => read_file_bytes(path)) == before
+    expect page_files() == before
+    expect_all_refused("\"{lost}\": no such file or folder")
   })
 }

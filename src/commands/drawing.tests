@@ -1,6 +1,6 @@
 // Rectangles, lines and grids.
-import server/scenarios { CommandResult, read_file_bytes, run_command, write_file }
-import ../main { output_of, refusal, with_page }
+import server/scenarios { CommandResult, run_command, write_file }
+import ../main { output_of, page_files, refusal, with_machine, with_page }
 
 test "drawing, erasing and undoing across a corner of four tiles" with scenarios {
   with_page(() => {
@@ -65,7 +65,7 @@ test "a folder that is given as a grid is called a folder" with scenarios {
 test "a grid that goes wrong partway leaves nothing behind" with scenarios {
   with_page(() => {
     _ = output_of("draw rect 0 0 9 9")
-    before = read_file_bytes("page/canvas.tiles")
+    before = page_files()
     (last_line, message) = each(
       ("#x", "line 41 of the grid isn't all # and ."),
       (".".repeat(600), "that goes outside the page, which is 600 x 300"),
@@ -74,6 +74,28 @@ test "a grid that goes wrong partway leaves nothing behind" with scenarios {
 
     write_file("grid", "{"#.".repeat(299)}\n".repeat(40) + last_line)
     expect run_command("page --memory 0 draw grid 1 0 grid") == refusal(message)
-    expect read_file_bytes("page/canvas.tiles") == before
+    expect page_files() == before
+  })
+}
+
+test "a line and a grid over a corner of four tiles are exported and counted" with scenarios {
+  with_machine(() => {
+    write_file("marks.txt", "\u{feff}#.#\r\n#\r\n##")
+    expect output_of("new 300 300") == ""
+    expect output_of("draw line 258 256 254 254") == "5 pixels changed\n"
+    expect output_of("draw grid 254 255 marks.txt") == "4 pixels changed\n"
+    expect run_command("page draw rect 299 0 2 1")
+      == refusal("that goes outside the page, which is 300 x 300")
+    expect output_of("fill 254 254") == "0 pixels changed\n"
+    expect run_command("page new 5 5") == refusal("there is already a page in page")
+    expect output_of("export 253 254 7 4 --format pbm") == "P4\n7 4\n@pL`"
+    expect output_of("info") == """
+      size: 300 x 300
+      layers: 1
+      steps: 2
+      tiles: 0 blank, 0 solid, 4 run-length, 0 raw
+      tile bytes: 18
+
+      """
   })
 }

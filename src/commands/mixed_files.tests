@@ -1,8 +1,8 @@
 // A file that is put back from another moment or page.
-import server/scenarios { CommandResult, run_command, write_file }
+import server/scenarios { CommandResult, run_command }
 import ../main {
-  PageFile, expect_all_refused, not_together, output_of, page_files, top_row, with_machine,
-  with_page,
+  PageFile, copy_page, expect_all_refused, not_together, output_of, page_files, top_row,
+  with_machine, with_page,
 }
 
 test "a head or tiles from before the last step are refused, until put right" with scenarios {
@@ -26,7 +26,7 @@ test "a head or tiles from before the last step are refused, until put right" wi
 test "a copy of the whole folder is a page of its own" with scenarios {
   with_page(() => {
     _ = output_of("draw rect 1 0 3 1")
-    for file in PageFile.all { write_file("copy/canvas.{file.name}", file.contents()) }
+    copy_page("page", "copy")
     _ = output_of("draw rect 6 0 4 1")
     expect run_command("copy draw rect 7 0 4 1").stdout == "4 pixels changed\n"
 
