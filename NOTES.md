@@ -26,8 +26,6 @@
 ## Other rules
 
 ### Drawing and filling
-- A page's sides are at most 2,147,483,647 pixels, and it has at most 65,535 layers. Both are fixed
-  when it's made.
 - A shape, a fill's pixel or an export that goes outside the page is refused, and not clipped.
 - Pixels that touch only at a corner aren't connected.
 - A line has the same pixels whichever end it's drawn from. Where it passes midway between two
@@ -44,6 +42,7 @@
 ### Tiles and disk space
 - A tile at the page's edge is solid once its part of the page is all ink. Otherwise it's coded as a
   whole tile, with paper beyond the edge. If its runs take as many bytes as its pixels, it's raw.
+- A saved tile with ink beyond the page's edge is reported as damaged.
 - A slot that a tile leaves is reused for another of about its size. Only undo shrinks the files.
 - Undo and recovery need no free space, unless the file system itself copies on write.
 
